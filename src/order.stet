@@ -1,0 +1,73 @@
+// Finds an order in which to print the inks.
+//
+// A stage inks everything that's still raised, which is its own color and all the later ones. So
+// each ink lands on top of every ink before it, wherever the two are in the picture.
+import ./inks { Coverage, Ink }
+
+pub type Schedule =
+  // The inks, from the first printed to the last.
+  | order(List<Ink>)
+  // Some inks of which none can go first, since another of them couldn't cover it.
+  | deadlock(List<Ink>)
+
+pub spec fn is_printable(order: [Ink], coverage: Coverage) -> Bool {
+  every later in 0..order.size {
+    every earlier in 0..later {
+      order[later] == order[earlier] or coverage.can_cover(order[later], order[earlier])
+    }
+  }
+}
+
+pub spec fn is_deadlock(inks: [Ink], coverage: Coverage) -> Bool {
+  inks.size > 0 and every ink in inks {
+    any other in inks { other != ink and not coverage.can_cover(other, ink) }
+  }
+}
+
+// Whether all the other inks that are waiting can cover this one.
+pub fn can_go_first(ink: Ink, waiting: [Ink], coverage: Coverage) -> Bool {
+  waiting.all(other => other == ink or coverage.can_cover(other, ink))
+}
+
+// Keeps as close to the order of `wanted` as the coverage allows.
+pub fn schedule(wanted: [Ink], coverage: Coverage) -> Schedule {
+  claim if result is :order(order) { is_permutation(order, wanted) }
+  claim if result is :order(order) { is_printable(order, coverage) }
+  claim if result is :deadlock(stuck) {
+    is_deadlock(stuck, coverage) and every ink in stuck { wanted.has(ink) }
+  }
+
+  claim terminates
+
+  var order = List<Ink>(), waiting = copy wanted
+  while not waiting.is_empty() {
+    invariant is_permutation(order + waiting, wanted)
+    invariant is_printable(order, coverage)
+    invariant every below in order {
+      every top in waiting { top == below or coverage.can_cover(top, below) }
+    }
+
+    decreases waiting.size
+
+    next =
+      waiting.find_where(ink => can_go_first(ink, waiting, coverage)) else return :deadlock(waiting)
+
+    order.push(waiting.remove(next))
+  }
+
+  :order(order)
+}
+
+// A deadlock is never a false alarm: no order that has those inks in it can be printed.
+pub proof fn no_order_escapes_a_deadlock(stuck: [Ink], order: [Ink], coverage: Coverage) {
+  require is_deadlock(stuck, coverage), every ink in stuck { order.has(ink) }
+  claim not is_printable(order, coverage)
+
+  prove order.has(stuck[0])
+
+  if order.find_where(ink => stuck.has(ink)) is some(first) {
+    prove any other in stuck {
+      other != order[first] and not coverage.can_cover(other, order[first])
+    }
+  }
+}
