@@ -1,0 +1,31 @@
+// Helpers that let a test write a small picture as text, and generate larger ones.
+import ./grid { Column, Grid, Row }
+import ./picture { Paint, Picture }
+
+// Paints these rows at the top left. A digit is the ink with that number, counting from 0.
+pub fn sketch(rows: [Str]) -> Picture {
+  var painted = picture.blank()
+  for y, row in rows {
+    for x, symbol in row.bytes {
+      if symbol.is_digit() { painted.set(x, y, Int(symbol - '0')) }
+    }
+  }
+
+  painted
+}
+
+pub data Patch { x: Column, y: Row, right: Column, bottom: Row, paint: Paint }
+
+// Paints a rectangle for each patch.
+pub fn patchwork(patches: [Patch]) -> Picture {
+  var painted = picture.blank()
+  for patch in patches {
+    for y in min(patch.y, patch.bottom)..=max(patch.y, patch.bottom) {
+      for x in min(patch.x, patch.right)..=max(patch.x, patch.right) {
+        painted.set(x, y, patch.paint)
+      }
+    }
+  }
+
+  painted
+}
