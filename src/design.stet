@@ -1,0 +1,42 @@
+// Everything that the member decides about a print.
+import ./color { Color, paper_color, rgb }
+import ./inks { Coverage, Ink, ink_count }
+import ./picture { Paint, Picture }
+import ./ridges { Measures }
+
+pub data Tin { name: Text, color: Color }
+
+pub data Design { picture: Picture, shelf: List<Tin>, coverage: Coverage, measures: Measures }
+  where shelf.size == ink_count
+
+const starting_shelf: List<Tin> = [
+  Tin { name: "Sky", color: rgb(0xb5dcec) },
+  Tin { name: "Sun", color: rgb(0xf5c542) },
+  Tin { name: "Sand", color: rgb(0xd9a066) },
+  Tin { name: "Sea", color: rgb(0x4590b0) },
+  Tin { name: "Red", color: rgb(0xd1492e) },
+  Tin { name: "Pine", color: rgb(0x2f6b4f) },
+  Tin { name: "Umber", color: rgb(0x6b4226) },
+  Tin { name: "Navy", color: rgb(0x1f3a5f) },
+  Tin { name: "Black", color: rgb(0x1b1b1f) },
+]
+
+// Until the member says otherwise, an ink covers just those that are lighter.
+pub fn Design.new(take picture: Picture) -> Design {
+  var coverage = Coverage.new()
+  for top, top_tin in starting_shelf {
+    for below, below_tin in starting_shelf {
+      coverage.set(top, below, top_tin.color.lightness() < below_tin.color.lightness())
+    }
+  }
+
+  Design { picture, shelf: starting_shelf, coverage, measures: Measures {} }
+}
+
+pub fn Design.name_of(self, paint: Paint) -> Str {
+  if paint is some(ink) { @shelf[ink].name } else { "Paper" }
+}
+
+pub fn Design.color_of(self, paint: Paint) -> Color {
+  if paint is some(ink) { @shelf[ink].color } else { paper_color }
+}

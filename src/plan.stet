@@ -1,0 +1,80 @@
+// Turns a design into the steps of a print. The screen and the guides both show these.
+import ./design { Design }
+import ./grid { Column, Grid, Row }
+import ./inks { Ink }
+import ./order
+import ./picture
+import ./ridges
+import ./stages { Stage }
+
+// A stage, and the squares of its block that are too thin.
+pub data Step { stage: Stage, thin: Grid<Bool> }
+
+pub type Plan =
+  | printable(List<Step>)
+  // None of these inks can go first.
+  | impossible(List<Ink>)
+
+// Lighter inks go first, where the coverage leaves a choice.
+fn wanted_order(design: Design) -> List<Ink> {
+  claim is_permutation(result, picture.inks_used(design.picture))
+
+  picture.inks_used(design.picture).sorted_by(ink => -design.color_of(ink).lightness())
+}
+
+pub fn make(design: Design) -> Plan {
+  // No step's ink is printed after one that it can't cover.
+  claim if result is :printable(steps) {
+    every later in 0..steps.size {
+      every earlier in 0..later {
+        design.coverage.can_cover(steps[later].stage.ink, steps[earlier].stage.ink)
+      }
+    }
+  }
+
+  claim if result is :printable(steps) {
+    every later in 0..steps.size {
+      every earlier in 0..later {
+        stages.stays_gone(steps[earlier].stage.block, steps[later].stage.block)
+      }
+    }
+  }
+
+  // The member ends up with the picture that they painted.
+  claim if result is :printable(steps) {
+    every x: Column, y: Row {
+      design.picture.at(x, y)
+        == if steps.last() is some(last) { last.stage.paper.at(x, y) } else { none }
+    }
+  }
+
+  claim if result is :printable(steps) {
+    every step in steps {
+      every x: Column, y: Row {
+        step.thin.at(x, y) == ridges.is_thin(step.stage.block, x, y, design.measures.safe_span())
+      }
+    }
+  }
+
+  // With `order.no_order_escapes_a_deadlock`, this shows that no printable picture is refused.
+  claim if result is :impossible(stuck) {
+    order.is_deadlock(stuck, design.coverage)
+      and every ink in stuck { design.picture.rows.any(row => row.has(ink)) }
+  }
+
+  span = design.measures.safe_span()
+  match order.schedule(wanted_order(design), design.coverage) {
+    :deadlock(stuck) => :impossible(stuck)
+    :order(inks) => {
+      // An ink needn't cover itself, because none is printed twice.
+      prove every later in 0..inks.size {
+        every earlier in 0..later { inks[earlier] != inks[later] }
+      } by {
+        if inks[earlier] == inks[later] { count_of_repeated(inks, earlier, later) }
+      }
+
+      printed = stages.print_in_order(design.picture, inks)
+      :printable(printed.map(stage => Step { stage, thin: ridges.find_thin(stage.block, span) }))
+    }
+  }
+}
