@@ -1,12 +1,4 @@
-// Every ink can cover every other, except for these (top, below) pairs.
-fn coverage_without(refused: [(Ink, Ink)]) -> Coverage {
-  var coverage = Coverage.new()
-  for top in 0..inks.ink_count {
-    for below in 0..inks.ink_count { coverage.set(top, below, not refused.has((top, below))) }
-  }
-
-  coverage
-}
+import ./sketches { coverage_without }
 
 test "the wanted order is kept when it can be printed" {
   expect schedule([], coverage_without([])) == :order([])

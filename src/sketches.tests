@@ -1,5 +1,6 @@
-// Helpers that let a test write a small picture as text, and generate larger ones.
+// Helpers with which tests make pictures and coverage.
 import ./grid { Column, Grid, Row }
+import ./inks { Coverage, Ink }
 import ./picture { Paint, Picture }
 
 // Paints these rows at the top left. A digit is the ink with that number, counting from 0.
@@ -28,4 +29,14 @@ pub fn patchwork(patches: [Patch]) -> Picture {
   }
 
   painted
+}
+
+// Every ink can cover every other, except for these (top, below) pairs.
+pub fn coverage_without(refused: [(Ink, Ink)]) -> Coverage {
+  var coverage = Coverage.new()
+  for top in 0..inks.ink_count {
+    for below in 0..inks.ink_count { coverage.set(top, below, not refused.has((top, below))) }
+  }
+
+  coverage
 }
