@@ -1,5 +1,6 @@
 // Turns a design into the steps of a print. The screen and the guides both show these.
 import ./design { Design }
+import ./gentlest
 import ./grid { Column, Grid, Row }
 import ./inks { Ink }
 import ./order
@@ -15,11 +16,16 @@ pub type Plan =
   // None of these inks can go first.
   | impossible(List<Ink>)
 
-// Lighter inks go first, where the coverage leaves a choice.
+// Where the coverage leaves a choice, fewer thin ridges are better, and then lighter inks first.
 fn wanted_order(design: Design) -> List<Ink> {
   claim is_permutation(result, picture.inks_used(design.picture))
 
-  picture.inks_used(design.picture).sorted_by(ink => -design.color_of(ink).lightness())
+  used = picture.inks_used(design.picture)
+  light_to_dark = used.sorted_by(ink => -design.color_of(ink).lightness())
+  proposed = gentlest.propose(light_to_dark, design) else return light_to_dark
+
+  // Sorting by the proposal means that no mistake in it could drop an ink or repeat one.
+  used.sorted_by(ink => proposed.find(ink) else panic("a proposal has every ink"))
 }
 
 pub fn make(design: Design) -> Plan {
