@@ -1,0 +1,44 @@
+// The design as it is now, the plan that follows from it, and its history for undo.
+import ./design { Design }
+import ./plan { Plan }
+
+// Everything is frozen, because the screen copies this at every key.
+pub type Work {
+  pub readonly design: Frozen<Design>,
+  pub readonly plan: Frozen<Plan>,
+  earlier: List<Frozen<Design>> = [],
+  undone: List<Frozen<Design>> = [],
+}
+  // The plan is never out of date.
+  claim @plan.value == plan.make(@design.value)
+
+pub fn Work.new(take design: Design) -> Work {
+  Work { plan: Frozen.of(plan.make(design)), design: Frozen.of(design) }
+}
+
+fn Work.switch_to(edit self, take design: Frozen<Design>) {
+  @plan = Frozen.of(plan.make(design.value))
+  @design = design
+}
+
+// A change that makes no difference leaves nothing to undo.
+pub fn Work.change(edit self, apply: fn(edit Design)) {
+  var changed = copy @design.value
+  apply(edit changed)
+  if changed == @design.value { return }
+  @earlier.push(@design)
+  @undone.clear()
+  @switch_to(Frozen.of(changed))
+}
+
+pub fn Work.undo(edit self) {
+  previous = @earlier.pop() else return
+  @undone.push(@design)
+  @switch_to(previous)
+}
+
+pub fn Work.redo(edit self) {
+  next = @undone.pop() else return
+  @earlier.push(@design)
+  @switch_to(next)
+}
