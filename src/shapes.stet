@@ -18,7 +18,7 @@ pub fn draw(edit painted: Picture, shape: Shape, paint: Paint) {
   for point in squares_of(shape, painted) { painted.set(point.x, point.y, paint) }
 }
 
-fn squares_of(shape: Shape, painted: Picture) -> List<Point> {
+pub fn squares_of(shape: Shape, painted: Picture) -> List<Point> {
   match shape {
     :stroke(points) => stroke_through(points)
     :box(a, b) => box_between(a, b)

@@ -1,0 +1,87 @@
+// The screen on which the member paints.
+import extra/term_ui as ui
+import extra/tui { Run, Style }
+import ./app { App }
+import ./color { rgb }
+import ./easel { Tool }
+import ./inks { ink_count }
+import ./picture { Paint }
+import ./shapes { Point }
+import ./widgets { key_line, plain }
+
+const cursor_color = rgb(0x39ff14)
+const leap = 5
+const sidebar_columns = 30
+const rows_below = 3
+
+const paints: List<Paint> = List.filled_by(ink_count, ink => some(ink)) + [none]
+
+pub fn show(edit app: App) {
+  handle_keys(edit app)
+  ui.with_size((columns, rows) => {
+    ui.row(gap: 2, () => {
+      show_picture(app, widgets.scale_to_fit(columns - sidebar_columns, rows - rows_below))
+      ui.column(width: :fill, () => show_sidebar(app))
+    })
+
+    tool = app.easel.tool
+    ui.label(if app.easel.is_drawing() { "{tool.to_go_on} Esc cancels." } else { tool.to_begin })
+    ui.spacer()
+    key_line([("arrows", "move"), ("Shift", "by {leap}"), ("0-9", "ink"), ("x", "clear")])
+  })
+}
+
+fn handle_keys(edit app: App) {
+  if widgets.pressed_direction(leap) is some((dx, dy)) { app.easel.move_by(dx, dy) }
+  for paint in paints {
+    if ui.is_pressed(:char(widgets.key_of(paint))) { app.easel.paint = paint }
+  }
+
+  for tool in Tool.all {
+    if ui.is_pressed(:char(tool.key)) { app.easel.pick(tool) }
+  }
+
+  if ui.is_pressed(:escape) { app.easel.cancel() }
+  if ui.is_pressed(:char('x')) {
+    app.work.change((edit design) => design.picture = picture.blank())
+  }
+
+  if (ui.is_pressed(:char(' ')) or ui.is_pressed(:enter)) and app.easel.mark() is some(shape) {
+    paint = app.easel.paint
+    app.work.change((edit design) => shapes.draw(edit design.picture, shape, paint))
+  }
+}
+
+fn show_picture(app: App, scale: Size) {
+  design = app.work.design.value
+  var draft = Set<Point>()
+  if app.easel.draft() is some(shape) { draft.extend(shapes.squares_of(shape, design.picture)) }
+
+  cursor = app.easel.cursor
+  title = "{cursor.x + 1},{cursor.y + 1} on {design.name_of(design.picture.at(cursor.x, cursor.y))}"
+  widgets.squares(title, scale, cursor, (x, y) => {
+    point = Point { x, y }
+    if point == cursor { return cursor_color }
+    design.color_of(if draft.has(point) { app.easel.paint } else { design.picture.at(x, y) })
+  })
+}
+
+fn show_sidebar(app: App) {
+  design = app.work.design.value
+  for paint in paints {
+    choice(widgets.chip(design, paint), design.name_of(paint), paint == app.easel.paint)
+  }
+
+  ui.label("")
+  for tool in Tool.all {
+    choice(Run { text: " {tool.key} ", style: widgets.strong }, tool.name, tool == app.easel.tool)
+  }
+}
+
+fn choice(key: Run, name: Str, is_chosen: Bool) {
+  pointer = plain(if is_chosen { "> " } else { "  " })
+  ui.styled_text(
+    [pointer, key, Run { text: " {name}", style: Style { bold: is_chosen } }],
+    wraps: false,
+  )
+}
