@@ -4,6 +4,7 @@ import extra/tui { Run, Style }
 import ./app { App }
 import ./color { rgb }
 import ./easel { Tool }
+import ./grid { Grid }
 import ./inks { ink_count }
 import ./picture { Paint }
 import ./shapes { Point }
@@ -12,7 +13,7 @@ import ./widgets { key_line, plain }
 const cursor_color = rgb(0x39ff14)
 const leap = 5
 const sidebar_columns = 30
-const rows_below = 3
+const rows_below = 4
 
 const paints: List<Paint> = List.filled_by(ink_count, ink => some(ink)) + [none]
 
@@ -26,8 +27,16 @@ pub fn show(edit app: App) {
 
     tool = app.easel.tool
     ui.label(if app.easel.is_drawing() { "{tool.to_go_on} Esc cancels." } else { tool.to_begin })
+    show_thin_count(app)
+    widgets.order_line(app.work.design.value, app.work.plan.value)
     ui.spacer()
-    key_line([("arrows", "move"), ("Shift", "by {leap}"), ("0-9", "ink"), ("x", "clear")])
+    key_line([
+      ("arrows", "move"),
+      ("Shift", "by {leap}"),
+      ("0-9", "ink"),
+      ("t", "mark thin ridges"),
+      ("x", "clear"),
+    ])
   })
 }
 
@@ -41,6 +50,7 @@ fn handle_keys(edit app: App) {
     if ui.is_pressed(:char(tool.key)) { app.easel.pick(tool) }
   }
 
+  if ui.is_pressed(:char('t')) { app.marks_thin = not app.marks_thin }
   if ui.is_pressed(:escape) { app.easel.cancel() }
   if ui.is_pressed(:char('x')) {
     app.work.change((edit design) => design.picture = picture.blank())
@@ -62,8 +72,17 @@ fn show_picture(app: App, scale: Size) {
   widgets.squares(title, scale, cursor, (x, y) => {
     point = Point { x, y }
     if point == cursor { return cursor_color }
-    design.color_of(if draft.has(point) { app.easel.paint } else { design.picture.at(x, y) })
+    if draft.has(point) { return design.color_of(app.easel.paint) }
+    if app.marks_thin and app.work.plan.value.is_ever_thin(x, y) { return widgets.thin_color }
+    design.color_of(design.picture.at(x, y))
   })
+}
+
+fn show_thin_count(app: App) {
+  count = Grid.filled_by((x, y) => app.work.plan.value.is_ever_thin(x, y)).count(true)
+  if count == 0 { return ui.label("") }
+  warning = plain(" Too thin to survive: {count.with_noun("square", "squares")}.")
+  ui.styled_text([widgets.swatch(widgets.thin_color), warning], wraps: false)
 }
 
 fn show_sidebar(app: App) {

@@ -35,3 +35,9 @@ test "it says what's under the cursor, and what to do next" {
   screen = press(edit app, home + "l ")
   expect screen.contains("2,1 on Sea") and screen.contains("Move to the opposite corner")
 }
+
+test "it counts the thin squares, and knows where they are in the picture" {
+  var app = app_with(["070", "070"])
+  expect press(edit app, "t").contains("Too thin to survive: 2 squares.") and app.marks_thin
+  expect app.work.plan.value.is_ever_thin(1, 0) and not app.work.plan.value.is_ever_thin(0, 0)
+}

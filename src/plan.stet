@@ -84,3 +84,20 @@ pub fn make(design: Design) -> Plan {
     }
   }
 }
+
+// Whether this square of the picture is on a thin ridge at any stage.
+pub fn Plan.is_ever_thin(self, x: Column, y: Row) -> Bool {
+  self is :printable(steps) and steps.any(step => step.thin.at(grid.mirrored(x), y))
+}
+
+// What the member does at this step.
+pub fn instruction(design: Design, steps: [Step], at: Size) -> Text {
+  ink = design.name_of(steps[at].stage.ink)
+  if at > 0 {
+    "Cut away what stays {design.name_of(steps[at - 1].stage.ink)}, then print {ink}."
+  } else if steps[at].stage.block.count(:just_cut) > 0 {
+    "Cut away what stays bare paper, then print {ink}."
+  } else {
+    "There's nothing to cut yet. Print the whole block in {ink}."
+  }
+}

@@ -9,6 +9,8 @@ import ./view
 // Takes the cursor to the top left square.
 pub const home = "HHHHHHHKKKKKK"
 
+pub const shift_tab = "\x1b[Z"
+
 pub fn app_with(rows: [Str]) -> App { App.new(Design.new(sketch(rows))) }
 
 pub fn frame_after(edit app: App, keys: Str, size: (Int, Int) = (80, 24)) -> Frame {

@@ -1,7 +1,9 @@
 // What every screen shows, and the keys that work on all of them.
 import extra/term_ui as ui
-import ./app { App }
+import extra/tui { Run, Style }
+import ./app { App, Screen }
 import ./paint_screen
+import ./stages_screen
 import ./widgets
 
 const min_columns = 80
@@ -15,14 +17,32 @@ pub fn show(edit app: App) {
       return ui.text("Make this window at least {min_columns} by {min_rows}, or press q to quit.")
     }
 
-    ui.label("One Block, Many Colors", style: widgets.strong)
-    paint_screen.show(edit app)
-    widgets.key_line([("u", "undo"), ("U", "redo"), ("q", "quit")])
+    show_header(app.screen)
+    ui.component(app.screen.name, () => match app.screen {
+      :paint => paint_screen.show(edit app)
+      :stages => stages_screen.show(edit app)
+    })
+
+    widgets.key_line([("Tab", "next screen"), ("u", "undo"), ("U", "redo"), ("q", "quit")])
     handle_keys(edit app)
   })
 }
 
+fn show_header(current: Screen) {
+  tabs = Screen.all.map(screen => Run {
+    text: " {screen.title} ",
+    style: Style { reverse: screen == current },
+  })
+
+  ui.styled_text(
+    [Run { text: "One Block, Many Colors   ", style: widgets.strong }] + tabs,
+    wraps: false,
+  )
+}
+
 fn handle_keys(edit app: App) {
+  if ui.is_pressed(:tab) { app.switch_screen(1) }
+  if ui.is_pressed(:tab, mods: :shift) { app.switch_screen(-1) }
   if ui.is_pressed(:char('u')) {
     if app.easel.is_drawing() { app.easel.cancel() } else { app.work.undo() }
   }

@@ -5,6 +5,7 @@ import ./color { Color, rgb }
 import ./design { Design }
 import ./grid { Column, Row, height, width }
 import ./picture { Paint }
+import ./plan { Plan }
 import ./shapes { Point }
 
 pub const thin_color = rgb(0xff2fd0)
@@ -70,6 +71,29 @@ pub fn key_of(paint: Paint) -> Char {
 // A paint's digit, on its color.
 pub fn chip(design: Design, paint: Paint) -> Run {
   swatch(design.color_of(paint), " {key_of(paint)} ")
+}
+
+// One row that gives the order of the inks, with brackets around the `current` stage.
+pub fn order_line(design: Design, plan: Plan, current: Size? = none) {
+  :printable(steps) = plan else return ui.label(
+    "No order can print these colors. The Stages screen says why.",
+    style: alarm,
+  )
+
+  if steps.is_empty() { return ui.label("The picture is blank.", style: muted) }
+  ui.with_size(height: :fixed(1), (columns, _) => {
+    heading = "Order "
+    names_fit = steps.sum(step => tui.display_width(design.name_of(step.stage.ink)) + 2)
+      <= columns - heading.size
+    var runs: List<Run> = [plain(heading)]
+    for at, step in steps {
+      ink = step.stage.ink
+      name = if names_fit { "{design.name_of(ink)}" } else { "{key_of(ink)}" }
+      runs.push(swatch(design.color_of(ink), if at == current { "[{name}]" } else { " {name} " }))
+    }
+
+    ui.styled_text(runs, wraps: false)
+  })
 }
 
 // One row of (key, what it does).

@@ -1,0 +1,99 @@
+// The screen that shows the block and the paper after each stage.
+import extra/term_ui as ui
+import ./app { App }
+import ./clash
+import ./color { Color, rgb }
+import ./design { Design }
+import ./grid { Column, Row }
+import ./inks { Ink }
+import ./plan { Step }
+import ./widgets { plain, swatch, thin_color }
+
+const rows_below = 4
+
+// What's cut away is checkered, so that it can't be mistaken for an ink.
+const just_cut_colors = [rgb(0xe4e4e4), rgb(0xc6c6c6)]
+const gone_colors = [rgb(0x6c6c6c), rgb(0x585858)]
+
+pub fn show(edit app: App) {
+  if app.work.plan.value is :printable(steps) and not steps.is_empty() {
+    // The picture may have lost colors since this screen was last open.
+    last = steps.size - 1
+    (dx, dy) = widgets.pressed_direction() else (0, 0)
+    app.stage = (min(app.stage, last) + dx + dy).clamp(0, last)
+  }
+
+  ui.with_size((columns, rows) => match app.work.plan.value {
+    :printable([]) => ui.text("There's nothing to print yet. Paint something first.")
+    :printable(steps) =>
+      show_stage(app, steps, widgets.scale_to_fit(columns, rows - rows_below, grids: 2))
+    :impossible(stuck) => show_clash(app.work.design.value, stuck)
+  })
+}
+
+fn show_stage(app: App, steps: [Step], scale: Size) {
+  design = app.work.design.value
+  step = steps[app.stage]
+  ui.row(() => {
+    widgets.squares(
+      "Block, as you carve it",
+      scale,
+      none,
+      (x, y) => block_color(design, step, x, y),
+    )
+    widgets.squares("Paper after stage {app.stage + 1} of {steps.size}", scale, none, (x, y) => {
+      design.color_of(step.stage.paper.at(x, y))
+    })
+  })
+
+  show_legend(design, step)
+  ui.label(plan.instruction(design, steps, app.stage))
+  widgets.order_line(design, app.work.plan.value, current: app.stage)
+  ui.spacer()
+  widgets.key_line([("arrows", "earlier or later stage")])
+}
+
+fn block_color(design: Design, step: Step, x: Column, y: Row) -> Color {
+  if step.thin.at(x, y) { return thin_color }
+  match step.stage.block.at(x, y) {
+    :raised => design.color_of(step.stage.ink)
+    :just_cut => just_cut_colors[(x + y) % 2]
+    :gone => gone_colors[(x + y) % 2]
+  }
+}
+
+fn show_legend(design: Design, step: Step) {
+  thin = step.thin.count(true).with_noun("square", "squares")
+  ui.styled_text(
+    [
+      swatch(design.color_of(step.stage.ink)),
+      plain(" raised  "),
+      swatch(just_cut_colors[0]),
+      plain(" cut now  "),
+      swatch(gone_colors[0]),
+      plain(" cut before  "),
+      swatch(thin_color),
+      plain(" thinner than {design.measures.ridge_mm} mm: {thin}"),
+    ],
+    wraps: false,
+  )
+}
+
+fn show_clash(design: Design, stuck: [Ink]) {
+  ring = clash.shortest_ring(stuck, design.coverage)
+  ui.column(gap: 1, padding: (2, 1), () => {
+    ui.label("These colors can't be printed from one block.", style: widgets.alarm)
+    ui.text(
+      "Each ink is printed on top of all the inks before it, even where their shapes don't touch."
+    )
+    ui.column(
+      () => for at, sentence in clash.explain(ring, design) {
+        ui.styled_text([widgets.chip(design, ring[at]), plain(" {sentence}")])
+      }
+    )
+
+    ui.text(
+      "So none of them can go first. Paint one of them out, or on the Inks screen, let one cover the next."
+    )
+  })
+}

@@ -1,0 +1,54 @@
+import ./grid { width }
+import ./sessions { app_with, press, shift_tab }
+import ./sketches
+
+test "the arrows step through the stages, and stop at each end" {
+  var app = app_with(["070", "070"])
+  first = press(edit app, shift_tab + "h")
+  expect first.contains("stage 1 of 2") and first.contains("[Sky] Navy")
+  expect first.contains("Cut away what stays bare paper, then print Sky.")
+  expect first.contains("thinner than 4 mm: 0 squares")
+
+  last = press(edit app, "lll")
+  expect last.contains("stage 2 of 2") and last.contains("Sky [Navy]")
+  expect last.contains("Cut away what stays Sky, then print Navy.")
+  expect last.contains("thinner than 4 mm: 2 squares")
+}
+
+test "undoing the color that's on the screen shows the stage before it" {
+  var app = app_with(["0"])
+  expect press(edit app, "2  {shift_tab}l").contains("stage 2 of 2")
+  expect press(edit app, "u").contains("stage 1 of 1")
+}
+
+test "a blank picture has no stages, and a full one needs no first cut" {
+  var app = app_with([])
+  expect press(edit app, shift_tab + "l").contains("nothing to print")
+  expect press(edit app, "\tf {shift_tab}").contains("There's nothing to cut yet.")
+}
+
+test "the block shows what's raised, cut and too thin" {
+  app = app_with(["0777", "077."])
+  design = app.work.design.value
+  :printable([_, navy]) = app.work.plan.value else panic("not two steps")
+  expect List.filled_by(5, x => block_color(design, navy, width - 1 - x, 0))
+    == [just_cut_colors[1], design.color_of(7), design.color_of(7), thin_color, gone_colors[1]]
+}
+
+test "an impossible set of colors is explained" {
+  var app = app_with(["047"])
+  app.work.change((edit design) => design.coverage.set(7, 4, false))
+  expect press(edit app, "").contains("No order can print these colors.")
+
+  screen = press(edit app, shift_tab)
+  expect screen.contains("Red can't cover Navy") and screen.contains("Navy can't cover Red")
+  expect not screen.contains("Sky")
+}
+
+test "the longest explanation fits on the screen" {
+  var app = app_with(["012345678"])
+  ring: List<(Ink, Ink)> = List.filled_by(9, ink => (Ink(ink), Ink((ink + 1) % 9)))
+  app.work.change((edit design) => design.coverage = sketches.coverage_without(ring))
+  screen = press(edit app, shift_tab)
+  expect screen.count("can't cover") == 9 and screen.contains("cover the next.")
+}
