@@ -1,12 +1,19 @@
 // The state of the interface.
-import ./design { Design }
+import unicode
+import ./color { Color }
+import ./design { Design, Tin }
 import ./easel { Easel }
+import ./inks { Ink }
 import ./work { Work }
 
 pub table Screen | title: Str {
   paint          | "Paint"
+  inks           | "Inks"
   stages         | "Stages"
 }
+
+// An ink that's being edited, as it's typed.
+pub data TinForm { ink: Ink, name: Text, hex: Text, problem: Text = "" }
 
 pub data App {
   work: Work,
@@ -16,10 +23,33 @@ pub data App {
   marks_thin: Bool = false,
   // The stage that the stages screen shows.
   stage: Size = 0,
+  // The pair that's selected on the inks screen.
+  top: Ink = 0,
+  below: Ink = 0,
+  form: TinForm? = none,
 }
 
 pub fn App.new(take design: Design) -> App { App { work: Work.new(design) } }
 
 pub fn App.switch_screen(edit self, by: Int) {
   @screen = Screen.all[(Int(@screen) + by).floor_mod(Screen.all.size)]
+}
+
+// Keeps the edited ink and closes the form, or else says what's wrong.
+pub fn App.submit_form(edit self) {
+  edit form = @form else return
+  form.problem.clear()
+  (ink, name) = (form.ink, Text(unicode.trim(form.name)))
+  if name.is_empty() { return form.problem.add("An ink needs a name.") }
+  for other, tin in @work.design.shelf {
+    if other != ink and unicode.name_key(tin.name) == unicode.name_key(name) {
+      return form.problem.add("Another ink has that name.")
+    }
+  }
+
+  color = Color.from_hex(form.hex.trim())
+    else return form.problem.add("Write the color in hex, such as #1f3a5f.")
+
+  @work.change((edit design) => design.shelf[ink] = Tin { name, color })
+  @form = none
 }

@@ -2,6 +2,7 @@
 import extra/term_ui as ui
 import extra/tui { Run, Style }
 import ./app { App, Screen }
+import ./inks_screen
 import ./paint_screen
 import ./stages_screen
 import ./widgets
@@ -20,6 +21,7 @@ pub fn show(edit app: App) {
     show_header(app.screen)
     ui.component(app.screen.name, () => match app.screen {
       :paint => paint_screen.show(edit app)
+      :inks => inks_screen.show(edit app)
       :stages => stages_screen.show(edit app)
     })
 

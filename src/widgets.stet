@@ -48,7 +48,7 @@ fn draw_border(edit frame: Frame, title: Str, columns: Size, rows: Size) {
   frame.put(0, 0, "┌{"─".repeat(columns)}┐", muted)
   for row in 1..=rows { frame.put(0, row, "│{" ".repeat(columns)}│", muted) }
   frame.put(0, rows + 1, "└{"─".repeat(columns)}┘", muted)
-  frame.put(2, 0, " {title} ", strong)
+  frame.put(2, 0, " {tui.truncate(title, columns - 4)} ", strong)
 }
 
 pub fn plain(text: Str) -> Run { Run { text } }
