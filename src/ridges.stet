@@ -9,6 +9,8 @@ pub type RidgeMm = Int where 1 <= it <= 8
 // How large a square of the picture is on the block, and the thinnest ridge that will survive.
 pub data Measures { square_mm: SquareMm = 3, ridge_mm: RidgeMm = 4 }
 
+pub fn Measures.block_size(self) -> Text { "{width * @square_mm} × {height * @square_mm} mm" }
+
 // A width in squares.
 pub type Span = Int where 1 <= it <= 4
 

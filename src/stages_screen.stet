@@ -7,6 +7,7 @@ import ./design { Design }
 import ./grid { Column, Row }
 import ./inks { Ink }
 import ./plan { Step }
+import ./ridges { Measures, RidgeMm, SquareMm }
 import ./widgets { plain, swatch, thin_color }
 
 const rows_below = 4
@@ -16,6 +17,7 @@ const just_cut_colors = [rgb(0xe4e4e4), rgb(0xc6c6c6)]
 const gone_colors = [rgb(0x6c6c6c), rgb(0x585858)]
 
 pub fn show(edit app: App) {
+  adjust_measures(edit app)
   if app.work.plan.value is :printable(steps) and not steps.is_empty() {
     // The picture may have lost colors since this screen was last open.
     last = steps.size - 1
@@ -29,6 +31,22 @@ pub fn show(edit app: App) {
       show_stage(app, steps, widgets.scale_to_fit(columns, rows - rows_below, grids: 2))
     :impossible(stuck) => show_clash(app.work.design.value, stuck)
   })
+}
+
+// A key that would take a measure out of its range does nothing.
+fn adjust_measures(edit app: App) {
+  Measures { square_mm, ridge_mm } = app.work.design.measures
+  for (key, by) in [(Char('-'), -1), ('+', 1), ('=', 1)] {
+    if ui.is_pressed(:char(key)) and SquareMm.of(square_mm + by) is some(mm) {
+      app.work.change((edit design) => design.measures.square_mm = mm)
+    }
+  }
+
+  for (key, by) in [(Char('['), -1), (']', 1)] {
+    if ui.is_pressed(:char(key)) and RidgeMm.of(ridge_mm + by) is some(mm) {
+      app.work.change((edit design) => design.measures.ridge_mm = mm)
+    }
+  }
 }
 
 fn show_stage(app: App, steps: [Step], scale: Size) {
@@ -50,7 +68,11 @@ fn show_stage(app: App, steps: [Step], scale: Size) {
   ui.label(plan.instruction(design, steps, app.stage))
   widgets.order_line(design, app.work.plan.value, current: app.stage)
   ui.spacer()
-  widgets.key_line([("arrows", "earlier or later stage")])
+  widgets.key_line([
+    ("arrows", "stage"),
+    ("- +", "block: {design.measures.block_size()}"),
+    ("[ ]", "thinnest ridge: {design.measures.ridge_mm} mm"),
+  ])
 }
 
 fn block_color(design: Design, step: Step, x: Column, y: Row) -> Color {

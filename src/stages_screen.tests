@@ -52,3 +52,21 @@ test "the longest explanation fits on the screen" {
   screen = press(edit app, shift_tab)
   expect screen.count("can't cover") == 9 and screen.contains("cover the next.")
 }
+
+test "a larger block or a steadier hand lets a ridge survive" {
+  var app = app_with(["7", "7"])
+  expect press(edit app, shift_tab).contains("thinner than 4 mm: 2 squares")
+
+  larger = press(edit app, "+")
+  expect larger.contains("block: 144 × 120 mm") and larger.contains("thinner than 4 mm: 0 squares")
+  expect press(edit app, "-[").contains("thinner than 3 mm: 0 squares")
+}
+
+test "the measures stop at their limits" {
+  var app = app_with(["0"])
+  _ = press(edit app, "{shift_tab}++++]]]]]]")
+  expect app.work.design.measures == Measures { square_mm: 5, ridge_mm: 8 }
+
+  _ = press(edit app, "-----[[[[[[[[[")
+  expect app.work.design.measures == Measures { square_mm: 2, ridge_mm: 1 }
+}
