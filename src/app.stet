@@ -27,6 +27,8 @@ pub data App {
   top: Ink = 0,
   below: Ink = 0,
   form: TinForm? = none,
+  // Why the latest changes aren't saved yet, if that has failed.
+  save_problem: Text = "",
 }
 
 pub fn App.new(take design: Design) -> App { App { work: Work.new(design) } }

@@ -1,4 +1,4 @@
-// oneblock
+// oneblock FOLDER
 //
 // Plans a reduction print, in which one block is cut away between colors.
 import cli
@@ -9,32 +9,69 @@ import terminal
 import extra/term_ui as ui
 import ./app { App }
 import ./design { Design }
+import ./design_file
+import ./folder { Failure }
 import ./harbor
 import ./view
 
-// Paints a picture, and plans how to print it from one block.
-data Options is cli.Cli {}
+// Paints a picture, and plans how to print it from one block. The work is kept in FOLDER, and a new
+// one starts with a sketch of a harbor.
+data Options { folder: cli.File }
+
+Options is cli.Cli { folder as "FOLDER" }
 
 // How long the program has to finish after a signal such as SIGTERM.
 const time_to_stop = 5s
+const save_interval = 250ms
+
+// `saved` is the design that the folder holds.
+type State { app: App, saved: Frozen<Design>? }
+
+fn State.has_changes(self) -> Bool { @saved != @app.work.design }
+
+fn State.save(edit self, path: Path) {
+  folder.save(path, @app.work.design.value)
+  @saved = @app.work.design
+}
+
+// After a failure the member can go on painting, and the save is tried again.
+fn autosave(edit state: State, path: Path) {
+  if not state.has_changes() { return state.app.save_problem.clear() }
+  if ui.every("save", save_interval) {
+    state.save(path) catch e { state.app.save_problem = "Not saved: {e}" }
+  }
+}
+
+fn save_at_exit(edit state: State, path: Path) {
+  if not state.has_changes() { return }
+  state.save(path) catch e {
+    Console.print(design_file.encode(state.app.work.design.value))
+    fail Failure { message: "can't save picture.json, so it's printed above: {e}" }
+  }
+}
 
 // The colors are the picture and not a decoration, so they're sent even under NO_COLOR.
 fn screen_options() -> ui.Options {
-  palette: colors.ColorSupport = if terminal.palette(:output) is :true_color {
-    :true_color
-  } else {
-    :ansi256
+  palette: colors.ColorSupport = match terminal.palette(:output) {
+    :true_color => :true_color
+    else => :ansi256
   }
 
   ui.Options { palette, uses_mouse: false, uses_alt: false }
 }
 
 // Takes over the terminal, runs the view until it ends, and then puts the terminal back.
-fn run_on_screen(edit app: App) -> ui.Ending {
+fn run_on_screen(edit state: State, path: Path) -> ui.Ending {
   (ending, received) = terminal.full_screen(time_to_stop, screen => with ScreenIo = screen.io() {
-    ui.run(edit app, screen_options(), (edit draft, edit provider) => with ui.View = edit provider {
-      view.show(edit draft)
-    })
+    ui.run(
+      edit state,
+      screen_options(),
+      (edit draft, edit provider) => with ui.View = edit provider {
+        // This comes first, so that a warning that it clears isn't drawn.
+        autosave(edit draft, path)
+        view.show(edit draft.app)
+      },
+    )
   })
 
   // If a signal stopped the program, it exits by that signal once main has returned.
@@ -42,14 +79,26 @@ fn run_on_screen(edit app: App) -> ui.Ending {
   ending
 }
 
-fn main() -> u8 {
-  _ = cli.read<Options>("oneblock") catch e { return cli.report(e) }
-  var app = App.new(Design.new(harbor.sketch()))
-  ending = run_on_screen(edit app) catch e {
-    return io.report(1, "oneblock: can't use the terminal: {e}")
+fn run(path: Path) -> ui.Ending {
+  _lock = folder.reserve(path)
+  loaded = folder.load(path)
+  saved = loaded.map(design => Frozen.of(design))
+  var state = State { app: App.new(loaded else Design.new(harbor.sketch())), saved }
+  ending = run_on_screen(edit state, path) catch e {
+    save_at_exit(edit state, path)
+    fail Failure { message: "can't use the terminal: {e}" }
   }
 
-  // Save the user's work however it ended, but act on what they chose only after a quit.
+  save_at_exit(edit state, path)
+  ending
+}
+
+fn main() -> u8 {
+  options = cli.read<Options>("oneblock") catch e { return cli.report(e) }
+  ending = run(options.folder.path()) catch failure {
+    return io.report(1, "oneblock: {failure.message}")
+  }
+
   match ending {
     :quit => 0
     :interrupted => 130  // as a shell reports Ctrl-C

@@ -1,37 +1,128 @@
-// These tests run the real main on a fake terminal. Time is simulated, so waiting takes no time.
-import sockets { FakeSignals }
-import system { FakeEnv, FakeLog, FakeStdin, FakeStdout }
-import unix { FakeTerminal }
+// These tests run the real main on a simulated machine, where waiting takes no time.
+import extra/tui
+import server/scenarios {
+  HostProcess, becomes_true, power_loss, read_file, run_command, set_disk_fault, start_command,
+  wait, write_file,
+}
+import ./picture { Picture }
+import ./sessions { home }
+import ./sketches { sketch }
 
-with Env = FakeEnv.new(),
-  Log = FakeLog.new(),
-  Signals = FakeSignals.new(),
-  Stdin = FakeStdin { input: [], stays_open: true },
-  Stdout, Console = FakeStdout.new(),
-  Terminal = FakeTerminal.new()
+// Clears the picture, and paints one red square.
+const paint_a_square = "x{home}5  "
 
-test "q quits, and the terminal is put back" {
-  // If the q were lost, the program would rightly keep running.
-  run_as_written()
-  Stdin.after(2s, "q")
-  expect main() == 0 and Terminal.mode is :normal
-  expect Stdout.out.contains("Sky")
+fn on_machine(scene: fn()) { scenarios.run(main, autostart: false, scene) }
+
+fn screen(program: HostProcess) -> Text {
+  var pane = tui.Pane.new(80, 24, 0)
+  _ = pane.push(program.terminal_output().bytes)
+  pane.frame(0).text()
 }
 
-test "Ctrl-C isn't a success" {
-  run_as_written()
-  Stdin.after(1s, "\x03")
-  expect main() == 130
+fn press(program: HostProcess, keys: Str, expected: Str) {
+  program.type_text(keys)
+  expect becomes_true(1s, () => screen(program).contains(expected))
 }
 
-test "the terminal is put back after SIGTERM" {
-  run_as_written()  // If the signal were lost, the program would rightly keep running.
-  Signals.after(1s, :term)
-  _ = main()
-  expect Terminal.mode is :normal and Signals.exit_signal == :term
+fn open_print() -> HostProcess {
+  program = start_command("print", has_terminal: true)
+  press(program, "", "One Block, Many Colors")
+  program
 }
 
-test "it says so if there's no terminal" {
-  Terminal.attached = false
-  expect main() == 1 and Log.lines.any(line => line.contains("can't use the terminal"))
+fn quit(program: HostProcess) {
+  program.type_text("q")
+  expect program.wait_for_exit(1s) == 0
+}
+
+fn saved_picture() -> Picture {
+  design_file.decode(read_file("print/picture.json") else panic("nothing is saved")).picture
+}
+
+test "a new print starts with the harbor, and carries on where it was left" with scenarios {
+  on_machine(() => {
+    first = open_print()
+    press(first, "", "Order  Sky  Sun  Sea  Red  Navy")
+    first.type_text(paint_a_square)
+    quit(first)
+    expect saved_picture() == sketch(["4"])
+
+    second = open_print()
+    press(second, "", "Order  Red")
+    quit(second)
+  })
+}
+
+test "Ctrl-C saves, but isn't a success" with scenarios {
+  on_machine(() => {
+    program = open_print()
+    program.type_text(paint_a_square + "\x03")
+    expect program.wait_for_exit(1s) == 130 and saved_picture() == sketch(["4"])
+  })
+}
+
+test "a signal saves the last stroke, and the terminal is put back" with scenarios {
+  on_machine(() => {
+    program = open_print()
+    press(program, paint_a_square, "Order  Red")
+    program.signal(each(:term, :hup))
+    _ = program.wait_for_exit(10s)
+    expect saved_picture() == sketch(["4"])
+    expect program.terminal_output().contains("\x1b[?1049l")
+  })
+}
+
+test "a stroke survives a power cut a second later" with scenarios {
+  on_machine(() => {
+    press(open_print(), paint_a_square, "Order  Red")
+    wait(1s)
+    power_loss()
+    expect saved_picture() == sketch(["4"])
+  })
+}
+
+test "a second window can't open the same print" with scenarios {
+  on_machine(() => {
+    first = open_print()
+    second = run_command("print", has_terminal: true)
+    expect second.exit_code == 1 and (second.stdout + second.stderr).contains("already open")
+    quit(first)
+  })
+}
+
+test "a full disk is reported until there's room again" with scenarios {
+  on_machine(() => {
+    program = open_print()
+    set_disk_fault(:full)
+    press(program, paint_a_square, "Not saved")
+    set_disk_fault(:ok)
+    expect becomes_true(1s, () => not screen(program).contains("Not saved"))
+    expect saved_picture() == sketch(["4"])
+    quit(program)
+  })
+}
+
+test "a picture that can't be saved is printed at the end" with scenarios {
+  on_machine(() => {
+    program = open_print()
+    set_disk_fault(:full)
+    program.type_text(paint_a_square + "q")
+    expect program.wait_for_exit(1s) == 1 and program.terminal_output().contains(`"5.....`)
+  })
+}
+
+test "a file that isn't a picture is left alone" with scenarios {
+  on_machine(() => {
+    write_file("print/picture.json", "shopping list")
+    outcome = run_command("print")
+    expect outcome.exit_code == 1 and outcome.stderr.contains("picture.json is damaged")
+    expect read_file("print/picture.json") == "shopping list"
+  })
+}
+
+test "it says so if there's no terminal" with scenarios {
+  on_machine(() => {
+    outcome = run_command("print")
+    expect outcome.exit_code == 1 and outcome.stderr.contains("can't use the terminal")
+  })
 }

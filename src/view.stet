@@ -26,6 +26,7 @@ pub fn show(edit app: App) {
     })
 
     widgets.key_line([("Tab", "next screen"), ("u", "undo"), ("U", "redo"), ("q", "quit")])
+    ui.label(app.save_problem, style: widgets.alarm)
     handle_keys(edit app)
   })
 }

@@ -1,0 +1,37 @@
+// The folder in which a print is kept.
+import io
+import ./design { Design }
+import ./design_file
+
+pub data Failure { message: LogLine }
+
+// Makes the folder if it's new, and keeps other copies of the program out for as long as the result
+// is held, since each would save over the other's work.
+pub fn reserve(folder: Path) -> io.Lock {
+  {
+    io.make_folders(folder)
+    io.lock("{folder}/", 0s)
+  } catch e {
+    if e.reason is :busy {
+      fail Failure { message: "that print is already open in another window" }
+    }
+
+    fail Failure { message: "can't use that folder: {e}" }
+  }
+}
+
+fn design_path(folder: Path) -> Path { "{folder}/picture.json" }
+
+// Returns none if nothing has been saved there.
+pub fn load(folder: Path) -> Design? {
+  contents = io.read(design_path(folder)) catch e {
+    if e.reason is :missing { return none }
+    fail Failure { message: "can't read the picture: {e}" }
+  }
+
+  design_file.decode(contents) catch e { fail Failure { message: "picture.json is damaged: {e}" } }
+}
+
+pub fn save(folder: Path, design: Design) {
+  io.save(design_path(folder), design_file.encode(design))
+}
