@@ -27,6 +27,8 @@ pub data App {
   top: Ink = 0,
   below: Ink = 0,
   form: TinForm? = none,
+  // The answer to the last key, if it needed one.
+  notice: Text = "",
   // Why the latest changes aren't saved yet, if that has failed.
   save_problem: Text = "",
 }

@@ -2,6 +2,8 @@
 import io
 import ./design { Design }
 import ./design_file
+import ./guides
+import ./plan { Step }
 
 pub data Failure { message: LogLine }
 
@@ -34,4 +36,11 @@ pub fn load(folder: Path) -> Design? {
 
 pub fn save(folder: Path, design: Design) {
   io.save(design_path(folder), design_file.encode(design))
+}
+
+pub fn guides_path(folder: Path) -> Path { "{folder}/guides.html" }
+
+// All the sheets are in one file, so that those of two different plans can't get mixed up.
+pub fn save_guides(folder: Path, design: Design, steps: [Step]) {
+  io.save(guides_path(folder), guides.document(design, steps).text())
 }

@@ -13,6 +13,7 @@ import ./design_file
 import ./folder { Failure }
 import ./harbor
 import ./view
+import ./work { Work }
 
 // Paints a picture, and plans how to print it from one block. The work is kept in FOLDER, and a new
 // one starts with a sketch of a harbor.
@@ -50,6 +51,21 @@ fn save_at_exit(edit state: State, path: Path) {
   }
 }
 
+// Returns what to tell the member.
+fn write_guides(work: Work, path: Path) -> Text {
+  match work.plan.value {
+    :impossible(_) => "No guides were written, because these colors can't be printed."
+    :printable([]) => "No guides were written, because the picture is blank."
+    :printable(steps) => {
+      folder.save_guides(path, work.design.value, steps) catch e {
+        return "No guides were written: {e}"
+      }
+
+      "Wrote {steps.size.with_noun("guide", "guides")} to print from a browser: {folder.guides_path(path).display()}"
+    }
+  }
+}
+
 // The colors are the picture and not a decoration, so they're sent even under NO_COLOR.
 fn screen_options() -> ui.Options {
   palette: colors.ColorSupport = match terminal.palette(:output) {
@@ -70,6 +86,7 @@ fn run_on_screen(edit state: State, path: Path) -> ui.Ending {
         // This comes first, so that a warning that it clears isn't drawn.
         autosave(edit draft, path)
         view.show(edit draft.app)
+        if ui.is_pressed(:char('g')) { draft.app.notice = write_guides(draft.app.work, path) }
       },
     )
   })

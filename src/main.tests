@@ -126,3 +126,35 @@ test "it says so if there's no terminal" with scenarios {
     expect outcome.exit_code == 1 and outcome.stderr.contains("can't use the terminal")
   })
 }
+
+fn guide_count() -> Int {
+  (read_file("print/guides.html") else panic("no guides")).count("<h1>")
+}
+
+test "g writes a guide for every color, in place of the old ones" with scenarios {
+  on_machine(() => {
+    program = open_print()
+    press(program, "g", "Wrote 5 guides to print from a browser: print/guides.html")
+    expect guide_count() == 5
+
+    press(program, paint_a_square, "Order  Red")
+    expect not screen(program).contains("Wrote")
+    press(program, "g", "Wrote 1 guide ")
+    expect guide_count() == 1
+    quit(program)
+  })
+}
+
+test "g says why it wrote nothing" with scenarios {
+  on_machine(() => {
+    program = open_print()
+    wait(1s)
+    set_disk_fault(:full)
+    press(program, "g", "the disk is full")
+    set_disk_fault(:ok)
+    press(program, "xg", "because the picture is blank")
+    press(program, "u\tj g", "because these colors can't be printed")
+    expect read_file("print/guides.html") is none
+    quit(program)
+  })
+}

@@ -10,7 +10,13 @@ import ./widgets
 const min_columns = 80
 const min_rows = 24
 
+// The caller handles g, which needs the disk.
 pub fn show(edit app: App) {
+  ui.intercept_keys(_ => {
+    app.notice.clear()
+    false
+  })
+
   if ui.is_pressed(:char('q')) { ui.quit() }
   ui.with_size((columns, rows) => {
     // The other keys are off, so that nobody paints where they can't see.
@@ -25,8 +31,14 @@ pub fn show(edit app: App) {
       :stages => stages_screen.show(edit app)
     })
 
-    widgets.key_line([("Tab", "next screen"), ("u", "undo"), ("U", "redo"), ("q", "quit")])
-    ui.label(app.save_problem, style: widgets.alarm)
+    widgets.key_line([
+      ("Tab", "next screen"),
+      ("u", "undo"),
+      ("U", "redo"),
+      ("g", "write the guides"),
+      ("q", "quit"),
+    ])
+    show_notice(app)
     handle_keys(edit app)
   })
 }
@@ -41,6 +53,14 @@ fn show_header(current: Screen) {
     [Run { text: "One Block, Many Colors   ", style: widgets.strong }] + tabs,
     wraps: false,
   )
+}
+
+fn show_notice(app: App) {
+  if app.notice.is_empty() {
+    ui.label(app.save_problem, style: widgets.alarm)
+  } else {
+    ui.label(app.notice, style: widgets.strong)
+  }
 }
 
 fn handle_keys(edit app: App) {
