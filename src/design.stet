@@ -9,15 +9,16 @@ pub data Tin { name: Text, color: Color }
 pub data Design { picture: Picture, shelf: List<Tin>, coverage: Coverage, measures: Measures }
   where shelf.size == ink_count
 
+// These stay distinct on a terminal that has only 256 colors.
 const starting_shelf: List<Tin> = [
   Tin { name: "Sky", color: rgb(0xb5dcec) },
   Tin { name: "Sun", color: rgb(0xf5c542) },
   Tin { name: "Sand", color: rgb(0xd9a066) },
   Tin { name: "Sea", color: rgb(0x4590b0) },
-  Tin { name: "Red", color: rgb(0xd1492e) },
-  Tin { name: "Pine", color: rgb(0x2f6b4f) },
-  Tin { name: "Umber", color: rgb(0x6b4226) },
-  Tin { name: "Navy", color: rgb(0x1f3a5f) },
+  Tin { name: "Red", color: rgb(0xd62e2a) },
+  Tin { name: "Pine", color: rgb(0x207a48) },
+  Tin { name: "Umber", color: rgb(0x7a4a1e) },
+  Tin { name: "Navy", color: rgb(0x142c6e) },
   Tin { name: "Black", color: rgb(0x1b1b1f) },
 ]
 

@@ -56,11 +56,14 @@ fn show_header(current: Screen) {
 }
 
 fn show_notice(app: App) {
-  if app.notice.is_empty() {
-    ui.label(app.save_problem, style: widgets.alarm)
-  } else {
-    ui.label(app.notice, style: widgets.strong)
-  }
+  gap = if app.save_problem.is_empty() { "" } else { "  " }
+  ui.styled_text(
+    [
+      Run { text: app.save_problem, style: widgets.alarm },
+      Run { text: gap + app.notice, style: widgets.strong },
+    ],
+    wraps: false,
+  )
 }
 
 fn handle_keys(edit app: App) {
