@@ -70,3 +70,11 @@ test "the measures stop at their limits" {
   _ = press(edit app, "-----[[[[[[[[[")
   expect app.work.design.measures == Measures { square_mm: 2, ridge_mm: 1 }
 }
+
+// A character is blank where its two squares are the same color, and what's cut away is checkered.
+test "the screen draws the block mirrored, and the paper as it was painted" {
+  var app = app_with(["00", "00", "0"])
+  lines = press(edit app, shift_tab).lines().map(line => Text(line))
+  expect lines[2] == "│{"▀".repeat(34)}  ││{" ".repeat(36)}│"
+  expect lines[3] == "│{"▀".repeat(36)}││▀{" ".repeat(35)}│"
+}

@@ -1,4 +1,4 @@
-import ./sessions { app_with, frame_after }
+import ./sessions { app_with, frame_after, press }
 
 test "a window that's too small says so, and takes no paint" {
   var app = app_with([])
@@ -11,4 +11,20 @@ test "a window that's too small says so, and takes no paint" {
 test "a notice doesn't hide a failed save" {
   var app = App { ..app_with([]), notice: "Wrote 2 guides", save_problem: "Not saved" }
   expect frame_after(edit app, "").text().contains("Not saved  Wrote 2 guides")
+}
+
+const keys: List<Text> = [" ", " ", " ", "\r", "\t", "\t", "\x1b[Z", "\x1b\x1b"]
+  + "hjklHJKL0159dnbopftxuUe+-[]".char_list().map(key => "{key}")
+
+test "no keys break a screen of any size, and undo takes them all back" (
+  choices: List<u8>,
+  columns: u8,
+  rows: u8,
+) {
+  var app = app_with(["0147"])
+  typed = choices.first_items(40).map(choice => keys[choice % keys.size])
+  _ = press(edit app, typed.join(""))
+  _ = frame_after(edit app, "", size: (Int(columns), Int(rows) / 3))
+  for _ in typed { app.work.undo() }
+  expect app.work.design == app_with(["0147"]).work.design
 }
