@@ -36,6 +36,7 @@ pub fn encode(design: Design) -> Text {
     SavedInk { name: design.shelf[top].name, color: design.shelf[top].color.hex(), covers }
   })
 
+  // allow(slow-guard): it's 36 bytes a row, and no file is written that can't be read back.
   rows = design.picture.rows.map(row => SavedRow(row.map(symbol_of).join("")))
   Measures { square_mm, ridge_mm } = design.measures
   json.pretty(json.encode(SavedDesign { square_mm, ridge_mm, inks, rows })) + "\n"

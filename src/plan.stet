@@ -46,6 +46,12 @@ pub fn make(design: Design) -> Plan {
     }
   }
 
+  claim if result is :printable(steps) {
+    every i in 0..steps.size {
+      stages.prints_its_mirror_image(steps.map(step => step.stage), i)
+    }
+  }
+
   // The member ends up with the picture that they painted.
   claim if result is :printable(steps) {
     every x: Column, y: Row {
