@@ -17,3 +17,24 @@
 5. After the last stage, the paper shows the picture that I painted.
 6. Every ridge that's too thin is marked, and nothing else is.
 7. My picture is never lost without my being told.
+
+## Other rules
+- A picture is 36 by 30 squares in up to nine inks, so that there's a key for each ink, and the
+  block and the paper fit side by side on a standard terminal.
+- A square is 2 to 5 mm on the block, 3 at first. The thinnest ridge is 1 to 8 mm, 4 at first.
+- A raised square is too thin unless it's part of a solid square patch that's at least as wide as
+  the thinnest ridge. So specks and sharp tips count. They're a warning, and never stop a guide.
+- In a new print, each ink covers just those that are lighter. Changing an ink's color doesn't change
+  what it covers. Every ink covers bare paper.
+- Inks that aren't in the picture get no stage, and are in nobody's way.
+- Where several orders work, the one with the fewest thin squares over all its stages wins, and then
+  the one that puts lighter inks first. So painting can change the order.
+- An explanation names one shortest ring of inks. Once that's mended, another may show.
+- The form for an ink refuses a blank name, or one that another ink has.
+- The design is saved in picture.json a quarter of a second after a change, and however the program
+  is told to stop. If the last save fails, the file's text is printed instead, and the exit code is 1.
+- An unfinished shape and the undo history aren't saved.
+- A damaged picture.json is reported and left alone. Edits made to it while the print is open are
+  lost at the next save. Only one window can have a print open.
+- guides.html only changes when `g` writes it, so it stays as it was while the member paints on.
+- Colors are sent even under NO_COLOR, since they are the picture.
