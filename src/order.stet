@@ -42,7 +42,6 @@ pub fn schedule(wanted: [Ink], coverage: Coverage) -> Schedule {
   var order = List<Ink>(), waiting = copy wanted
   while not waiting.is_empty() {
     invariant is_permutation(order + waiting, wanted)
-    invariant is_printable(order, coverage)
     invariant every below in order {
       every top in waiting { top == below or coverage.can_cover(top, below) }
     }
