@@ -1,59 +1,150 @@
-import ./sketches { Patch, patchwork, sketch }
+// These tests look at the sheets as they come out of the printer, and not at their markup.
+import ./color { Color }
+import ./drawings { Drawing, white }
+import ./grid { Grid }
+import ./harbor
+import ./inks { Ink }
+import ./printer { Sheet }
+import ./ridges { Measures }
+import ./sketches { Patch, coverage_without, patchwork, sketch }
 
-fn sheets_for(design: Design) -> List<Text> {
+fn steps_for(design: Design) -> List<Step> {
   :printable(steps) = plan.make(design) else panic("it can't be printed")
-  page = document(design, steps)
-  page.text().split_text("<section>").map(part => Text(part)).split_off(1)
+  steps
 }
 
-// Reads the squares of one of a sheet's paths back out of its SVG.
-fn squares_in(sheet: Str, class: Str) -> List<(Int, Int)> {
-  (_, some(rest)) = sheet.cut_text("class=\"{class}\" d=\"") else panic("no {class} path")
-  var squares = List<(Int, Int)>()
-  for mark in rest.cut('"').0.split('M') {
-    (x, some(tail)) = mark.cut(' ') else continue
-    y = tail.cut('h').0.cut('m').0
-    squares.push((x.to_int() else panic("no x"), y.to_int() else panic("no y")))
+fn sheets_for(design: Design) -> List<Sheet> {
+  printer.print(document(design, steps_for(design)).text())
+}
+
+// The colors along a square's two diagonals: at its corners, and then closer to its middle.
+fn colors_in(drawing: Drawing, x: Column, y: Row) -> (List<Color>, List<Color>) {
+  [corners, middle] = [0.375, 0.125].map(reach => {
+    [(-reach, -reach), (reach, -reach), (-reach, reach), (reach, reach)].map(
+      ((dx, dy)) => drawing.color_at((F64(x) + 0.5 + dx, F64(y) + 0.5 + dy))
+    )
+  }) else panic("not two rings")
+
+  (corners, middle)
+}
+
+// How a square of the block looks, in the words that a sheet uses.
+type Look = dark | dark_with_diamond | hatched | white
+
+fn is_dark(color: Color) -> Bool { color.lightness() < 100 }
+
+fn look_of(drawing: Drawing, x: Column, y: Row) -> Look {
+  (corners, middle) = colors_in(drawing, x, y)
+  all = corners + middle
+  if all.all(is_dark) { return :dark }
+  if all.all(color => color == white) { return :white }
+  if corners.all(is_dark) and not middle.any(is_dark) { return :dark_with_diamond }
+  if all.all(color => color == white or is_dark(color)) and all.count(is_dark) <= all.size / 2 {
+    return :hatched
   }
 
-  squares
+  panic("nobody could tell what to do at {x},{y}")
+}
+
+fn block_on(sheet: Sheet) -> Grid<Look> {
+  [_, block] = sheet.drawings else panic("not two drawings")
+  expect block.size_units == (36, 30)
+  Grid.filled_by((x, y) => look_of(block, x, y))
+}
+
+fn expect_small_picture(sheet: Sheet, design: Design, paper: Picture) {
+  small = sheet.drawings[0]
+  expect small.size_units == (36, 30)
+  for y in 0..30 {
+    for x in 0..36 {
+      expect colors_in(small, x, y).0 == List.filled(4, design.color_of(paper.at(x, y)))
+    }
+  }
 }
 
 test "a sheet shows what to keep, what to cut and what's thin, mirrored" {
   [sky, navy] = sheets_for(Design.new(sketch(["07", "07"]))) else panic("not two sheets")
-  expect sky.contains("Stage 1 of 2: Sky") and not sky.contains("Too thin")
-  expect squares_in(sky, "raised") == [(34, 0), (35, 0), (34, 1), (35, 1)]
-  expect squares_in(sky, "cut").size == width * height - 4
+  expect sky.words.contains("Stage 1 of 2: Sky") and not sky.words.contains("Too thin")
+  expect sky.words.contains(
+    "Keep what's dark, and cut what's hatched. What's white is already gone."
+  )
+  expect sky.words.contains("This is already mirrored, so trace it face up.")
+  expect block_on(sky)
+    == Grid.filled_by((x, y) => if x >= 34 and y < 2 { Look.dark } else { :hatched })
 
-  expect navy.contains("Cut away what stays Sky, then print Navy.")
-  expect navy.contains("Too thin: 2 squares.")
-  expect squares_in(navy, "raised") == [(34, 0), (34, 1)]
-  expect squares_in(navy, "thin") == [(34, 0), (34, 1)]
-  expect squares_in(navy, "cut") == [(35, 0), (35, 1)]
+  expect navy.words.contains("Cut away what stays Sky, then print Navy.")
+  expect navy.words.contains("Too thin: 2 squares. A diamond marks each ridge under 4 mm wide")
+  expect block_on(navy) == Grid.filled_by((x, y) => match (x, y) {
+    (34, 0 | 1) => Look.dark_with_diamond
+    (35, 0 | 1) => :hatched
+    else => :white
+  })
 }
 
-test "someone who follows only the sheets prints the picture" (patches: List<Patch>) {
-  design = Design.new(patchwork(patches))
-  var cut_away = Set<(Int, Int)>(), paper = picture.blank()
-  for sheet in sheets_for(design) {
-    ink = design.shelf.find_where(tin => sheet.contains(": {tin.name}</h1>")) else panic("no ink")
-    cut_away.extend(squares_in(sheet, "cut"))
-    raised = squares_in(sheet, "raised")
-    expect raised.size + cut_away.size == 36 * 30 and not raised.any(square => cut_away.has(square))
-    for (x, y) in raised { paper.set(35 - x, y, ink) }
+// Carves a block and prints it, knowing only what's on the sheets.
+fn expect_sheets_print_the_picture(design: Design) {
+  sheets = sheets_for(design)
+  steps = steps_for(design)
+  expect sheets.size == picture.inks_used(design.picture).size
+
+  var is_cut: Grid<Bool> = Grid.filled_by((_, _) => false)
+  var paper = picture.blank(), printed = List<Ink>()
+  for at, sheet in sheets {
+    ink = design.shelf.find_where(
+      tin => sheet.words.starts_with("Stage {at + 1} of {sheets.size}: {tin.name} ")
+    ) else panic("no ink")
+    expect printed.all(below => design.coverage.can_cover(ink, below))
+    printed.push(ink)
+
+    block = block_on(sheet)
+    for y in 0..30 {
+      for x in 0..36 {
+        look = block.at(x, y)
+        expect (look is :white) == is_cut.at(x, y)
+        expect (look is :dark_with_diamond) == steps[at].thin.at(x, y)
+        if look is :hatched { is_cut.set(x, y, true) }
+        if not is_cut.at(x, y) { paper.set(35 - x, y, ink) }
+      }
+    }
+
+    expect_small_picture(sheet, design, paper)
   }
 
   expect paper == design.picture
 }
 
-test "a sheet is the size of the block" {
+test "someone who follows only the sheets prints the picture" (
+  patches: List<Patch>,
+  any_order: Bool,
+  measures: Measures,
+) {
+  var design = Design.new(patchwork(patches))
+  if any_order { design.coverage = coverage_without([]) }
+  design.measures = measures
+  expect_sheets_print_the_picture(design)
+}
+
+test "the sheets print the harbor, and a picture with all nine inks" {
+  expect_sheets_print_the_picture(Design.new(each(harbor.sketch(), sketch(["012345678", "8.7"]))))
+}
+
+test "a sheet is the size of the block, and says so" {
+  (square_mm, across, down) = each((2, 72, 60), (3, 108, 90), (4, 144, 120), (5, 180, 150))
   var design = Design.new(sketch(["0"]))
-  design.measures.square_mm = 5
-  expect sheets_for(design)[0].contains(`width="180mm" height="150mm"`)
+  design.measures.square_mm = square_mm
+  [sheet] = sheets_for(design) else panic("not one sheet")
+  expect sheet.drawings[1].size_mm == (across, down)
+  expect sheet.words.contains("check that it measures {across} × {down} mm.")
+}
+
+test "the ruled lines run between the squares" {
+  block = sheets_for(Design.new(sketch(["07"])))[1].drawings[1]
+  for x in 1..36 { expect block.color_at((F64(x), 29.5)) != white }
+  for y in 1..30 { expect block.color_at((0.5, F64(y))) != white }
 }
 
 test "an ink's name can't become markup" {
   var design = Design.new(sketch(["0"]))
-  design.shelf[0].name = "<i>Sky & sea"
-  expect sheets_for(design)[0].contains("&lt;i&gt;Sky &amp; sea")
+  design.shelf[0].name = "<i>Sky &amp; sea"
+  expect sheets_for(design)[0].words.contains("Stage 1 of 1: <i>Sky &amp; sea")
 }
