@@ -1,5 +1,8 @@
-import ./sessions { app_with, home, press }
-import ./sketches { sketch }
+import ./color { Color }
+import ./design { Design }
+import ./ridges { Measures }
+import ./sessions { app_with, frame_after, grids_on, home, press, window_sizes }
+import ./sketches { Patch, patchwork, sketch }
 
 fn painted_by(keys: Str) -> picture.Picture {
   var app = app_with([])
@@ -40,4 +43,82 @@ test "it counts the thin squares, and knows where they are in the picture" {
   var app = app_with(["070", "070"])
   expect press(edit app, "t").contains("Too thin to survive: 2 squares.") and app.marks_thin
   expect app.work.plan.value.is_ever_thin(1, 0) and not app.work.plan.value.is_ever_thin(0, 0)
+}
+
+fn shown_after(edit app: App, keys: Str, size: (Int, Int) = (80, 24)) -> Grid<Color> {
+  [shown] = grids_on(frame_after(edit app, keys, size)) else panic("not one grid")
+  shown
+}
+
+// The picture in its inks, with the cursor where it is.
+fn unmarked(app: App, painted: picture.Picture) -> Grid<Color> {
+  var colors = Grid.filled_by((x, y) => app.work.design.value.color_of(painted.at(x, y)))
+  colors.set(app.easel.cursor.x, app.easel.cursor.y, cursor_color)
+  colors
+}
+
+test "t marks a mast where it was painted, and t again takes the marks off" {
+  size = each(window_sizes)
+  var app = app_with(["070", "070"])
+  bare = unmarked(app, sketch(["070", "070"]))
+  expect shown_after(edit app, "", size) == bare
+
+  var marked = copy bare
+  for y in 0..2 { marked.set(1, y, widgets.thin_color) }
+  expect shown_after(edit app, "t", size) == marked
+  expect shown_after(edit app, "t", size) == bare
+}
+
+// Finds the thin squares in the picture as it's painted, with no block and no mirror.
+fn thin_in_picture(design: Design, order: [inks.Ink]) -> Set<(Int, Int)> {
+  side = design.measures.ridge_mm.ceil_div(design.measures.square_mm)
+  var thin = Set<(Int, Int)>()
+  for done in 0..order.size {
+    inked =
+      Grid.filled_by((x, y) => design.picture.at(x, y) is some(ink) and order[done..].has(ink))
+    var at_risk = copy inked
+    for top in 0..=30 - side {
+      for left in 0..=36 - side {
+        patch = List.filled_by(side * side, at => (left + at % side, top + at / side))
+        if patch.all(((x, y)) => inked.at(x, y)) {
+          for (x, y) in patch { at_risk.set(x, y, false) }
+        }
+      }
+    }
+
+    for y, row in at_risk.rows {
+      for x, is_thin in row {
+        if is_thin { thin.add((x, y)) }
+      }
+    }
+  }
+
+  thin
+}
+
+test "t marks and counts every square that's thin at some stage, and no other" (
+  patches: List<Patch>,
+  measures: Measures,
+) {
+  design = Design { ..Design.new(patchwork(patches)), measures }
+  var app = App.new(design)
+
+  // A new design can only be printed in the shelf's order.
+  thin = thin_in_picture(design, picture.inks_used(design.picture))
+  var marked = unmarked(app, design.picture)
+  for (x, y) in thin {
+    if app.easel.cursor != (Point { x, y }) { marked.set(x, y, widgets.thin_color) }
+  }
+
+  expect shown_after(edit app, "t") == marked
+  warning = if thin.is_empty() { "Too thin" } else { "Too thin to survive: {thin.size} square" }
+  expect press(edit app, "").contains(warning) == not thin.is_empty()
+}
+
+test "an unfinished shape is shown as it will be painted" {
+  var app = app_with(["000"])
+  drafted = shown_after(edit app, home + "l5 llj", each(window_sizes))
+  expect app.easel.cursor == Point { x: 3, y: 1 }
+  expect drafted == unmarked(app, sketch(["0444", ".444"]))
+  expect shown_after(edit app, " ") == drafted
 }

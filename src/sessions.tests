@@ -2,7 +2,9 @@
 import extra/term_ui as ui
 import extra/tui { Frame }
 import ./app { App }
+import ./color { Color }
 import ./design { Design }
+import ./grid { Grid }
 import ./sketches { sketch }
 import ./view
 
@@ -22,3 +24,45 @@ pub fn frame_after(edit app: App, keys: Str, size: (Int, Int) = (80, 24)) -> Fra
 
 // Types the keys, and returns the text on the screen.
 pub fn press(edit app: App, keys: Str) -> Text { frame_after(edit app, keys).text() }
+
+// Windows that show a square as one, two and three columns.
+pub const window_sizes: List<(Int, Int)> = [(80, 24), (161, 41), (221, 55)]
+
+// The characters on the screen, a row at a time.
+pub fn cells_of(frame: Frame) -> List<List<(Char, tui.Style)>> {
+  frame.runs()
+    .map(row => row.flat_map(run => run.text.char_list().map(symbol => (symbol, run.style))))
+}
+
+// The color that the eye sees in the upper (0) or lower (1) half of a character.
+fn color_in(cell: (Char, tui.Style), half: Int) -> Color {
+  (symbol, style) = cell
+  expect symbol is ' ' | '▀' and not style.reverse and not style.dim
+  shade = if symbol == '▀' and half == 0 { style.color } else { style.background }
+  :rgb(red, green, blue) = shade else panic("a square has no color")
+  Color { red, green, blue }
+}
+
+// Reads the colors back out of each framed grid on the screen, from left to right.
+pub fn grids_on(frame: Frame) -> List<Grid<Color>> {
+  cells = cells_of(frame)
+  top = cells.find_where(row => row.any(cell => cell.0 == '┌')) else panic("no grid is shown")
+  var grids = List<Grid<Color>>()
+  for left, (symbol, _) in cells[top] {
+    if symbol != '┌' { continue }
+    columns = cells[top][left + 1..].find_where(cell => cell.0 == '┐') else panic("it's cut off")
+    scale = columns / 36
+    expect columns == 36 * scale and cells[top + 1 + 15 * scale][left].0 == '└'
+    grids.push(Grid.filled_by((x, y) => {
+      shades = List.filled_by(scale * scale, at => {
+        (column, half_row) = (x * scale + at % scale, y * scale + at / scale)
+        color_in(cells[top + 1 + half_row / 2][left + 1 + column], half_row % 2)
+      })
+
+      expect shades.all(shade => shade == shades[0])
+      shades[0]
+    }))
+  }
+
+  grids
+}

@@ -1,6 +1,8 @@
-import ./grid { width }
-import ./sessions { app_with, press, shift_tab }
-import ./sketches
+import extra/tui
+import ./grid { Grid, width }
+import ./harbor
+import ./sessions { app_with, frame_after, grids_on, press, shift_tab, window_sizes }
+import ./sketches { Patch, patchwork }
 
 test "the arrows step through the stages, and stop at each end" {
   var app = app_with(["070", "070"])
@@ -77,4 +79,60 @@ test "the screen draws the block mirrored, and the paper as it was painted" {
   lines = press(edit app, shift_tab).lines().map(line => Text(line))
   expect lines[2] == "│{"▀".repeat(34)}  ││{" ".repeat(36)}│"
   expect lines[3] == "│{"▀".repeat(36)}││▀{" ".repeat(35)}│"
+}
+
+// The color of the swatch that the legend puts before these words.
+fn legend_color(frame: tui.Frame, words: Str) -> Color {
+  for row in frame.runs() {
+    at = row.find_where(run => run.text.starts_with(" {words}")) else continue
+    if at > 0 and row[at - 1].style.background is :rgb(red, green, blue) {
+      return Color { red, green, blue }
+    }
+  }
+
+  panic("the legend has no {words}")
+}
+
+// Carves a block and prints it, knowing only the colors on the screen and their legend.
+fn expect_screens_print_the_picture(design: Design, size: (Int, Int)) {
+  var app = App { ..App.new(design), screen: :stages }
+  :printable(steps) = plan.make(design) else panic("it can't be printed")
+  var is_cut: Grid<Bool> = Grid.filled_by((_, _) => false)
+  var paper = Grid.filled_by((_, _) => color.paper_color)
+  for at, step in steps {
+    frame = frame_after(edit app, if at == 0 { "" } else { "l" }, size)
+    [block, shown_paper] = grids_on(frame) else panic("not two grids")
+    ink = legend_color(frame, "raised")
+    mark = legend_color(frame, "thinner")
+    expect just_cut_colors.has(legend_color(frame, "cut now"))
+    expect gone_colors.has(legend_color(frame, "cut before"))
+    for y in 0..30 {
+      for x in 0..36 {
+        seen = block.at(x, y)
+        expect gone_colors.has(seen) == is_cut.at(x, y)
+        expect (seen == mark) == step.thin.at(x, y)
+        if just_cut_colors.has(seen) { is_cut.set(x, y, true) }
+        expect (seen == ink or seen == mark) == not is_cut.at(x, y)
+        if not is_cut.at(x, y) { paper.set(35 - x, y, ink) }
+      }
+    }
+
+    expect shown_paper == paper
+  }
+
+  expect paper == Grid.filled_by((x, y) => design.color_of(design.picture.at(x, y)))
+}
+
+test "someone who follows only the screen prints the picture" (
+  patches: List<Patch>,
+  any_order: Bool,
+  measures: Measures,
+) {
+  var design = Design { ..Design.new(patchwork(patches)), measures }
+  if any_order { design.coverage = sketches.coverage_without([]) }
+  expect_screens_print_the_picture(design, (80, 24))
+}
+
+test "the screen prints the harbor in a window of any size" {
+  expect_screens_print_the_picture(Design.new(harbor.sketch()), each(window_sizes))
 }
