@@ -2,6 +2,8 @@ import ./order
 import ./picture
 import ./sketches { coverage_without }
 
+const all_inks: List<Ink> = [0, 1, 2, 3, 4, 5, 6, 7, 8]
+
 test "the explanation leaves out inks that are only held up by the ring" {
   coverage = coverage_without([(1, 4), (4, 7), (7, 1), (7, 0)])
   ring = shortest_ring([0, 1, 4, 7], coverage)
@@ -21,11 +23,38 @@ test "every deadlock is explained by a true ring, in which each ink is needed" (
   refused: List<(Ink, Ink)>,
 ) {
   coverage = coverage_without(refused)
-  :deadlock(stuck) = order.schedule([0, 1, 2, 3, 4, 5, 6, 7, 8], coverage) else return
+  :deadlock(stuck) = order.schedule(all_inks, coverage) else return
   ring = shortest_ring(stuck, coverage)
   expect ring.size >= 2 and Set.of(ring).size == ring.size
   for at, ink in ring {
     expect refused.has((ink, ring[(at + 1) % ring.size]))
     expect order.schedule(ring.filter(other => other != ink), coverage) is :order(_)
+  }
+}
+
+// The size of the smallest set of inks in which none can go first, found by trying every set.
+fn fewest_that_clash(refused: [(Ink, Ink)]) -> Int? {
+  var fewest: Int? = none
+  for bits in 1..512 {
+    chosen = all_inks.filter(ink => ((bits >> ink) & 1) == 1)
+    if chosen.all(ink => chosen.any(other => other != ink and refused.has((other, ink)))) {
+      fewest = min(fewest else 9, chosen.size)
+    }
+  }
+
+  fewest
+}
+
+// Few random pairs make a long ring, so `planted` is made into one.
+test "no smaller set of inks would have explained it" (
+  planted: List<Ink>,
+  others: List<(Ink, Ink)>,
+) {
+  circle = Set.of(planted).keys()
+  refused = List.filled_by(circle.size, at => (circle[at], circle[(at + 1) % circle.size])) + others
+  coverage = coverage_without(refused)
+  expect fewest_that_clash(refused) == match order.schedule(all_inks, coverage) {
+    :order(_) => none
+    :deadlock(stuck) => some(Int(shortest_ring(stuck, coverage).size))
   }
 }

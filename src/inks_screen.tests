@@ -1,6 +1,7 @@
 import ./color { rgb }
 import ./design { Tin }
-import ./sessions { app_with, press }
+import ./sessions { app_with, cells_of, frame_after, press }
+import ./sketches { coverage_without, sketch }
 
 const erase = "\x15"
 
@@ -40,4 +41,37 @@ test "Esc leaves the ink as it was" {
 test "names that don't fit in the order give way to digits" {
   var app = app_with(["01"])
   expect press(edit app, "\te{"y".repeat(80)}\r").contains("Order  1  2")
+}
+
+// The screen's row for this ink, and the column that's headed by the other.
+fn place_in_table(screen: Str, top: Ink, below: Ink) -> (Int, Int) {
+  lines = screen.lines()
+  headings =
+    lines.find_where(line => line.words().list().join("") == "123456789") else panic("no headings")
+  row = lines.find_where(
+    line => line.trim().starts_with("{top + 1}  {app_with([]).work.design.shelf[top].name} ")
+  ) else panic("no row")
+  (row, lines[headings].find('1' + u8(below)) else panic("no column"))
+}
+
+test "the table says what each ink on the left can cover" (refused: List<(Ink, Ink)>) {
+  var app = App.new(Design { ..Design.new(sketch(["01"])), coverage: coverage_without(refused) })
+  screen = press(edit app, "\t")
+  for top in 0..9 {
+    for below in 0..9 {
+      (row, column) = place_in_table(screen, top, below)
+      said = screen.lines()[row].pad_end(80)[column - 1..column + 2].trim()
+      expect said == if top == below { "" } else if refused.has((top, below)) { "-" } else { "yes" }
+    }
+  }
+}
+
+test "Space changes the highlighted pair, and no other" {
+  (top, below): (Ink, Ink) = (each(0..9), each(0..9))
+  var app = App.new(Design { ..Design.new(sketch(["01"])), coverage: coverage_without([]) })
+  frame = frame_after(edit app, "\t{"j".repeat(top)}{"l".repeat(below)} ")
+  (row, column) = place_in_table(frame.text(), top, below)
+  expect cells_of(frame)[row][column].1.reverse
+  expect app.work.design.coverage
+    == coverage_without(if top == below { [] } else { [(top, below)] })
 }

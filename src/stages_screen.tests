@@ -55,6 +55,19 @@ test "the longest explanation fits on the screen" {
   expect screen.count("can't cover") == 9 and screen.contains("cover the next.")
 }
 
+test "each line of an explanation has its ink's digit, and says which way the trouble goes" {
+  var app = app_with(["0147"])
+  refused: List<(Ink, Ink)> = [(1, 7), (7, 4), (4, 1)]
+  app.work.change((edit design) => design.coverage = sketches.coverage_without(refused))
+  screen = press(edit app, shift_tab)
+  expect screen.lines().filter(line => line.contains("can't cover")).map(line => Text(line.trim()))
+    == [
+      "2  Sun can't cover Navy, so it has to be printed before Navy.",
+      "8  Navy can't cover Red, so it has to be printed before Red.",
+      "5  Red can't cover Sun, so it has to be printed before Sun.",
+    ]
+}
+
 test "a larger block or a steadier hand lets a ridge survive" {
   var app = app_with(["7", "7"])
   expect press(edit app, shift_tab).contains("thinner than 4 mm: 2 squares")
