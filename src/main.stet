@@ -25,12 +25,14 @@ Options is cli.Cli { folder as "FOLDER" }
 const time_to_stop = 5s
 const save_interval = 250ms
 
-// `saved` is the design that the folder holds.
+// `saved` is the design that the folder is known to hold.
 type State { app: App, saved: Frozen<Design>? }
 
 fn State.has_changes(self) -> Bool { @saved != @app.work.design }
 
 fn State.save(edit self, path: Path) {
+  // A save that fails may have replaced the file all the same.
+  @saved = none
   folder.save(path, @app.work.design.value)
   @saved = @app.work.design
 }

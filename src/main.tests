@@ -102,6 +102,22 @@ test "a full disk is reported until there's room again" with scenarios {
   })
 }
 
+// A save can fail at its last sync, when the new file has already replaced the old one.
+test "undoing a change whose save failed brings the saved picture back" with scenarios {
+  syncs = each(0..2)
+  on_machine(() => {
+    program = open_print()
+    press(program, paint_a_square, "Order  Red")
+    wait(1s)
+    set_disk_fault(:error_after(syncs))
+    press(program, "x", "Not saved")
+    set_disk_fault(:ok)
+    program.type_text("u")
+    quit(program)
+    expect saved_picture() == sketch(["4"])
+  })
+}
+
 test "a picture that can't be saved is printed at the end" with scenarios {
   on_machine(() => {
     program = open_print()
