@@ -6,6 +6,7 @@ import colors
 import io
 import screen_io { ScreenIo }
 import terminal
+import unix
 import extra/term_ui as ui
 import ./app { App }
 import ./design { Design }
@@ -21,7 +22,7 @@ data Options { folder: cli.File }
 
 Options is cli.Cli { folder as "FOLDER" }
 
-// How long the program has to finish after a signal such as SIGTERM.
+// How long the screen has to close after a signal such as SIGTERM.
 const time_to_stop = 5s
 const save_interval = 250ms
 
@@ -78,9 +79,10 @@ fn screen_options() -> ui.Options {
   ui.Options { palette, uses_mouse: false, uses_alt: false }
 }
 
-// Takes over the terminal, runs the view until it ends, and then puts the terminal back.
-fn run_on_screen(edit state: State, path: Path) -> ui.Ending {
-  (ending, received) = terminal.full_screen(time_to_stop, screen => with ScreenIo = screen.io() {
+// Takes over the terminal, runs the view until it ends, and then puts the terminal back. Also
+// returns the signal that stopped it, if one did.
+fn run_on_screen(edit state: State, path: Path) -> (ui.Ending, unix.SignalKind?) {
+  terminal.full_screen(time_to_stop, screen => with ScreenIo = screen.io() {
     ui.run(
       edit state,
       screen_options(),
@@ -92,10 +94,6 @@ fn run_on_screen(edit state: State, path: Path) -> ui.Ending {
       },
     )
   })
-
-  // If a signal stopped the program, it exits by that signal once main has returned.
-  if received is some(signal) { Signals.exit_with_signal(signal) }
-  ending
 }
 
 fn run(path: Path) -> ui.Ending {
@@ -103,12 +101,15 @@ fn run(path: Path) -> ui.Ending {
   loaded = folder.load(path)
   saved = loaded.map(design => Frozen.of(design))
   var state = State { app: App.new(loaded else Design.new(harbor.sketch())), saved }
-  ending = run_on_screen(edit state, path) catch e {
+  (ending, received) = run_on_screen(edit state, path) catch e {
     save_at_exit(edit state, path)
     fail Failure { message: "can't use the terminal: {e}" }
   }
 
   save_at_exit(edit state, path)
+
+  // This takes the place of main's exit code, so it has to wait until the save has succeeded.
+  if received is some(signal) { Signals.exit_with_signal(signal) }
   ending
 }
 

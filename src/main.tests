@@ -62,11 +62,12 @@ test "Ctrl-C saves, but isn't a success" with scenarios {
 }
 
 test "a signal saves the last stroke, and the terminal is put back" with scenarios {
+  (signal, exit_code) = each((unix.SignalKind.term, 143), (:hup, 129), (:int, 130), (:quit, 131))
   on_machine(() => {
     program = open_print()
     press(program, paint_a_square, "Order  Red")
-    program.signal(each(:term, :hup))
-    _ = program.wait_for_exit(10s)
+    program.signal(signal)
+    expect program.wait_for_exit(10s) == exit_code
     expect saved_picture() == sketch(["4"])
     expect program.terminal_output().contains("\x1b[?1049l")
   })
@@ -77,6 +78,46 @@ test "a stroke survives a power cut a second later" with scenarios {
     press(open_print(), paint_a_square, "Order  Red")
     wait(1s)
     power_loss()
+    expect saved_picture() == sketch(["4"])
+  })
+}
+
+test "the last stroke is saved when the input ends" with scenarios {
+  on_machine(() => {
+    program = open_print()
+    press(program, paint_a_square, "Order  Red")
+    program.close_input()
+    expect program.wait_for_exit(10s) is not none and saved_picture() == sketch(["4"])
+  })
+}
+
+test "a stroke is saved in a quarter of a second, whatever the member does next" with scenarios {
+  (keys, columns) = each(("", 80), ("\te", 80), ("", 40))
+  on_machine(() => {
+    program = open_print()
+    wait(1s)
+    press(program, paint_a_square, "Order  Red")
+    program.type_text(keys)
+    program.resize(columns, 24)
+    for _ in 0..6 {
+      program.type_text("l")
+      wait(50ms)
+    }
+
+    power_loss()
+    expect saved_picture() == sketch(["4"])
+  })
+}
+
+test "of two windows that open at once, just one gets the print" with scenarios {
+  on_machine(() => {
+    windows = List.filled_by(2, _ => start_command("print", has_terminal: true))
+    wait(1s)
+    for window in windows {
+      if window.exit_code() is none { window.type_text(paint_a_square + "q") }
+    }
+
+    expect windows.filter_map(window => window.wait_for_exit(1s)).sorted() == [0, 1]
     expect saved_picture() == sketch(["4"])
   })
 }
@@ -124,6 +165,63 @@ test "a picture that can't be saved is printed at the end" with scenarios {
     set_disk_fault(:full)
     program.type_text(paint_a_square + "q")
     expect program.wait_for_exit(1s) == 1 and program.terminal_output().contains(`"5.....`)
+  })
+}
+
+test "a picture that can't be saved after a signal is printed too" with scenarios {
+  on_machine(() => {
+    program = open_print()
+    set_disk_fault(:full)
+    press(program, paint_a_square, "Order  Red")
+    program.signal(:term)
+    expect program.wait_for_exit(10s) == 1 and program.terminal_output().contains(`"5.....`)
+  })
+}
+
+type Event = paint | undo | pause | disk_works | disk_fills | syncs_fail_after(Syncs)
+type Syncs = Int where 0 <= it <= 2
+type Events = List<Event> where it.size <= 12
+
+test "whatever the disk does, the picture ends up saved or printed" (events: Events)
+    with scenarios {
+  on_machine(() => {
+    program = open_print()
+    program.type_text(paint_a_square)
+    var row = "4"
+    for event in events {
+      match event {
+        :paint => {
+          program.type_text("l  ")
+          row.add("4")
+        }
+        :undo => if row.size > 1 {
+          program.type_text("uh")
+          row.truncate(row.size - 1)
+        }
+        :pause => wait(300ms)
+        :disk_works => set_disk_fault(:ok)
+        :disk_fills => set_disk_fault(:full, optional: true)
+        :syncs_fail_after(syncs) => set_disk_fault(:error_after(syncs), optional: true)
+      }
+    }
+
+    program.type_text("q")
+    exit_code = program.wait_for_exit(1s)
+    power_loss()
+    if exit_code == 0 {
+      expect saved_picture() == sketch([row])
+    } else {
+      expect exit_code == 1
+      expect program.terminal_output().contains("\"{"5".repeat(row.size).pad_end(36, '.')}\"")
+    }
+  })
+}
+
+test "a picture that can't be read isn't replaced by a new one" with scenarios {
+  on_machine(() => {
+    write_file("print/picture.json/inside", "")
+    outcome = run_command("print")
+    expect outcome.exit_code == 1 and outcome.stderr.contains("can't read the picture")
   })
 }
 
