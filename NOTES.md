@@ -24,6 +24,8 @@
 - A square is 2 to 5 mm on the block, 3 at first. The thinnest ridge is 1 to 8 mm, 4 at first.
 - A raised square is too thin unless it's part of a solid square patch that's at least as wide as
   the thinnest ridge. So specks and sharp tips count. They're a warning, and never stop a guide.
+- On the screen, thin ridges are marked in pink. If an ink on the shelf looks like that pink, the
+  marks take another bright color, which the legend shows.
 - In a new print, each ink covers just those that are lighter. Changing an ink's color doesn't change
   what it covers. Every ink covers bare paper.
 - Inks that aren't in the picture get no stage, and are in nobody's way.

@@ -8,6 +8,7 @@ import ./grid { Grid }
 import ./inks { ink_count }
 import ./picture { Paint }
 import ./shapes { Point }
+import ./thin_mark
 import ./widgets { key_line, plain }
 
 const cursor_color = rgb(0x39ff14)
@@ -67,13 +68,14 @@ fn show_picture(app: App, scale: Size) {
   var draft = Set<Point>()
   if app.easel.draft() is some(shape) { draft.extend(shapes.squares_of(shape, design.picture)) }
 
+  thin_color = thin_mark.color_for(design)
   cursor = app.easel.cursor
   title = "{cursor.x + 1},{cursor.y + 1} on {design.name_of(design.picture.at(cursor.x, cursor.y))}"
   widgets.squares(title, scale, cursor, (x, y) => {
     point = Point { x, y }
     if point == cursor { return cursor_color }
     if draft.has(point) { return design.color_of(app.easel.paint) }
-    if app.marks_thin and app.work.plan.value.is_ever_thin(x, y) { return widgets.thin_color }
+    if app.marks_thin and app.work.plan.value.is_ever_thin(x, y) { return thin_color }
     design.color_of(design.picture.at(x, y))
   })
 }
@@ -82,7 +84,8 @@ fn show_thin_count(app: App) {
   count = Grid.filled_by((x, y) => app.work.plan.value.is_ever_thin(x, y)).count(true)
   if count == 0 { return ui.label("") }
   warning = plain(" Too thin to survive: {count.with_noun("square", "squares")}.")
-  ui.styled_text([widgets.swatch(widgets.thin_color), warning], wraps: false)
+  thin_color = thin_mark.color_for(app.work.design.value)
+  ui.styled_text([widgets.swatch(thin_color), warning], wraps: false)
 }
 
 fn show_sidebar(app: App) {

@@ -1,7 +1,7 @@
 import ./color { Color }
 import ./design { Design }
 import ./ridges { Measures }
-import ./sessions { app_with, frame_after, grids_on, home, press, window_sizes }
+import ./sessions { app_with, frame_after, grids_on, home, legend_color, press, window_sizes }
 import ./sketches { Patch, patchwork, sketch }
 
 fn painted_by(keys: Str) -> picture.Picture {
@@ -64,7 +64,7 @@ test "t marks a mast where it was painted, and t again takes the marks off" {
   expect shown_after(edit app, "", size) == bare
 
   var marked = copy bare
-  for y in 0..2 { marked.set(1, y, widgets.thin_color) }
+  for y in 0..2 { marked.set(1, y, thin_mark.pink) }
   expect shown_after(edit app, "t", size) == marked
   expect shown_after(edit app, "t", size) == bare
 }
@@ -107,12 +107,21 @@ test "t marks and counts every square that's thin at some stage, and no other" (
   thin = thin_in_picture(design, picture.inks_used(design.picture))
   var marked = unmarked(app, design.picture)
   for (x, y) in thin {
-    if app.easel.cursor != (Point { x, y }) { marked.set(x, y, widgets.thin_color) }
+    if app.easel.cursor != (Point { x, y }) { marked.set(x, y, thin_mark.pink) }
   }
 
   expect shown_after(edit app, "t") == marked
   warning = if thin.is_empty() { "Too thin" } else { "Too thin to survive: {thin.size} square" }
   expect press(edit app, "").contains(warning) == not thin.is_empty()
+}
+
+test "beside a pink ink, the marks and their warning take another color" {
+  var app = app_with(["070", "070"])
+  app.work.change((edit design) => design.shelf[0].color = thin_mark.pink)
+  var marked = unmarked(app, sketch(["070", "070"]))
+  for y in 0..2 { marked.set(1, y, rgb(0x00ffff)) }
+  expect shown_after(edit app, "t") == marked
+  expect legend_color(frame_after(edit app, ""), "Too thin") == rgb(0x00ffff)
 }
 
 test "an unfinished shape is shown as it will be painted" {

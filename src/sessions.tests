@@ -66,3 +66,15 @@ pub fn grids_on(frame: Frame) -> List<Grid<Color>> {
 
   grids
 }
+
+// The color of the swatch that a legend puts before these words.
+pub fn legend_color(frame: Frame, words: Str) -> Color {
+  for row in frame.runs() {
+    at = row.find_where(run => run.text.starts_with(" {words}")) else continue
+    if at > 0 and row[at - 1].style.background is :rgb(red, green, blue) {
+      return Color { red, green, blue }
+    }
+  }
+
+  panic("the legend has no {words}")
+}

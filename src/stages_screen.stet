@@ -8,7 +8,8 @@ import ./grid { Column, Row }
 import ./inks { Ink }
 import ./plan { Step }
 import ./ridges { Measures, RidgeMm, SquareMm }
-import ./widgets { plain, swatch, thin_color }
+import ./thin_mark
+import ./widgets { plain, swatch }
 
 const rows_below = 4
 
@@ -52,19 +53,20 @@ fn adjust_measures(edit app: App) {
 fn show_stage(app: App, steps: [Step], scale: Size) {
   design = app.work.design.value
   step = steps[app.stage]
+  thin_color = thin_mark.color_for(design)
   ui.row(() => {
     widgets.squares(
       "Block, as you carve it",
       scale,
       none,
-      (x, y) => block_color(design, step, x, y),
+      (x, y) => block_color(design, step, thin_color, x, y),
     )
     widgets.squares("Paper after stage {app.stage + 1} of {steps.size}", scale, none, (x, y) => {
       design.color_of(step.stage.paper.at(x, y))
     })
   })
 
-  show_legend(design, step)
+  show_legend(design, step, thin_color)
   ui.label(plan.instruction(design, steps, app.stage))
   widgets.order_line(design, app.work.plan.value, current: app.stage)
   ui.spacer()
@@ -75,7 +77,7 @@ fn show_stage(app: App, steps: [Step], scale: Size) {
   ])
 }
 
-fn block_color(design: Design, step: Step, x: Column, y: Row) -> Color {
+fn block_color(design: Design, step: Step, thin_color: Color, x: Column, y: Row) -> Color {
   if step.thin.at(x, y) { return thin_color }
   match step.stage.block.at(x, y) {
     :raised => design.color_of(step.stage.ink)
@@ -84,7 +86,7 @@ fn block_color(design: Design, step: Step, x: Column, y: Row) -> Color {
   }
 }
 
-fn show_legend(design: Design, step: Step) {
+fn show_legend(design: Design, step: Step, thin_color: Color) {
   thin = step.thin.count(true).with_noun("square", "squares")
   ui.styled_text(
     [

@@ -1,8 +1,8 @@
-import extra/tui
 import ./grid { Grid, width }
 import ./harbor
-import ./sessions { app_with, frame_after, grids_on, press, shift_tab, window_sizes }
-import ./sketches { Patch, patchwork }
+import ./sessions { app_with, frame_after, grids_on, legend_color, press, shift_tab, window_sizes }
+import ./sketches { Patch, patchwork, sketch }
+import ./thin_mark { pink }
 
 test "the arrows step through the stages, and stop at each end" {
   var app = app_with(["070", "070"])
@@ -33,8 +33,8 @@ test "the block shows what's raised, cut and too thin" {
   app = app_with(["0777", "077."])
   design = app.work.design.value
   :printable([_, navy]) = app.work.plan.value else panic("not two steps")
-  expect List.filled_by(5, x => block_color(design, navy, width - 1 - x, 0))
-    == [just_cut_colors[1], design.color_of(7), design.color_of(7), thin_color, gone_colors[1]]
+  expect List.filled_by(5, x => block_color(design, navy, pink, width - 1 - x, 0))
+    == [just_cut_colors[1], design.color_of(7), design.color_of(7), pink, gone_colors[1]]
 }
 
 test "an impossible set of colors is explained" {
@@ -94,18 +94,6 @@ test "the screen draws the block mirrored, and the paper as it was painted" {
   expect lines[3] == "│{"▀".repeat(36)}││▀{" ".repeat(35)}│"
 }
 
-// The color of the swatch that the legend puts before these words.
-fn legend_color(frame: tui.Frame, words: Str) -> Color {
-  for row in frame.runs() {
-    at = row.find_where(run => run.text.starts_with(" {words}")) else continue
-    if at > 0 and row[at - 1].style.background is :rgb(red, green, blue) {
-      return Color { red, green, blue }
-    }
-  }
-
-  panic("the legend has no {words}")
-}
-
 // Carves a block and prints it, knowing only the colors on the screen and their legend.
 fn expect_screens_print_the_picture(design: Design, size: (Int, Int)) {
   var app = App { ..App.new(design), screen: :stages }
@@ -148,4 +136,10 @@ test "someone who follows only the screen prints the picture" (
 
 test "the screen prints the harbor in a window of any size" {
   expect_screens_print_the_picture(Design.new(harbor.sketch()), each(window_sizes))
+}
+
+test "an ink that's as pink as the marks isn't shown as thin" {
+  var design = Design.new(sketch(["0777", "077."]))
+  design.shelf[7].color = pink
+  expect_screens_print_the_picture(design, (80, 24))
 }

@@ -8,8 +8,6 @@ import ./picture { Paint }
 import ./plan { Plan }
 import ./shapes { Point }
 
-pub const thin_color = rgb(0xff2fd0)
-
 pub const muted = Style { dim: true }
 pub const strong = Style { bold: true }
 pub const alarm = Style { color: :red, bold: true }
