@@ -52,6 +52,25 @@ pub fn make(design: Design) -> Plan {
     }
   }
 
+  // So a carver who cuts just what each step marks has that step's block.
+  claim if result is :printable(steps) {
+    every i in 0..steps.size { stages.shows_its_cuts(steps.map(step => step.stage), i) }
+  }
+
+  // Each ink in the picture gets one step, and no other ink gets any.
+  claim if result is :printable(steps) {
+    is_permutation(steps.map(step => step.stage.ink), picture.inks_used(design.picture))
+  }
+
+  // No step gets ink on what's to stay bare paper.
+  claim if result is :printable(steps) {
+    every step in steps {
+      every x: Column, y: Row {
+        if design.picture.at(x, y) is none { step.stage.paper.at(x, y) is none }
+      }
+    }
+  }
+
   // The member ends up with the picture that they painted.
   claim if result is :printable(steps) {
     every x: Column, y: Row {
@@ -68,7 +87,7 @@ pub fn make(design: Design) -> Plan {
     }
   }
 
-  // With `order.no_order_escapes_a_deadlock`, this shows that no printable picture is refused.
+  // The inks that are blamed are in the picture, and are in each other's way.
   claim if result is :impossible(stuck) {
     order.is_deadlock(stuck, design.coverage)
       and every ink in stuck { design.picture.rows.any(row => row.has(ink)) }
@@ -86,13 +105,33 @@ pub fn make(design: Design) -> Plan {
       }
 
       printed = stages.print_in_order(design.picture, inks)
-      :printable(printed.map(stage => Step { stage, thin: ridges.find_thin(stage.block, span) }))
+      planned = printed.map(stage => Step { stage, thin: ridges.find_thin(stage.block, span) })
+      prove planned.map(step => step.stage.ink) == inks
+      :printable(planned)
     }
+  }
+}
+
+// If any order at all could print the picture's inks, there's a plan.
+pub proof fn what_can_be_printed_is_planned(design: Design, inks: [Ink]) {
+  require order.is_printable(inks, design.coverage)
+  require every ink: Ink {
+    if design.picture.rows.any(row => row.has(ink)) { inks.has(ink) }
+  }
+
+  claim if make(design) returns plan { plan is :printable(_) }
+
+  if make(design) returns plan and plan is :impossible(stuck) {
+    prove every ink in stuck { inks.has(ink) }
+    order.no_order_escapes_a_deadlock(stuck, inks, design.coverage)
   }
 }
 
 // Whether this square of the picture is on a thin ridge at any stage.
 pub fn Plan.is_ever_thin(self, x: Column, y: Row) -> Bool {
+  claim result
+    == (self is :printable(steps) and any step in steps { step.thin.at(grid.width - 1 - x, y) })
+
   self is :printable(steps) and steps.any(step => step.thin.at(grid.mirrored(x), y))
 }
 

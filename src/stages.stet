@@ -38,11 +38,17 @@ pub fn print_in_order(painted: Picture, order: [Ink]) -> List<Stage> {
     every earlier in 0..later { stays_gone(result[earlier].block, result[later].block) }
   }
 
+  // Nothing is shown as already gone until a stage has asked for it to be cut.
+  claim every i in 0..result.size { shows_its_cuts(result, i) }
+
   // Each stage puts its ink on the mirror image of what's raised, and nowhere else.
   claim every i in 0..result.size { prints_its_mirror_image(result, i) }
 
   // A square is raised until its own color has been printed, and bare paper never is.
   claim every i in 0..result.size { holds_what_remains(result[i].block, painted, order[..i]) }
+
+  // No stage gets ink on what's to stay bare, or hides a color that's finished.
+  claim every i in 0..result.size { shows_colors(result[i].paper, painted, order[..i + 1]) }
 
   // So once every color has been printed, the paper shows the picture.
   claim if result.last() is some(last) { shows_colors(last.paper, painted, order) }
@@ -65,8 +71,10 @@ pub fn print_in_order(painted: Picture, order: [Ink]) -> List<Stage> {
       every earlier in 0..later { stays_gone(stages[earlier].block, stages[later].block) }
     }
 
+    invariant every i in 0..done { shows_its_cuts(stages, i) }
     invariant every i in 0..done { prints_its_mirror_image(stages, i) }
     invariant every i in 0..done { holds_what_remains(stages[i].block, painted, order[..i]) }
+    invariant every i in 0..done { shows_colors(stages[i].paper, painted, order[..i + 1]) }
     invariant shows_colors(paper, painted, order[..done])
 
     block = carve(block, painted, finished)
@@ -81,6 +89,12 @@ pub fn print_in_order(painted: Picture, order: [Ink]) -> List<Stage> {
 pub spec fn stays_gone(earlier: Block, later: Block) -> Bool {
   every x: Column, y: Row {
     if earlier.at(x, y) is not :raised { later.at(x, y) is :gone }
+  }
+}
+
+pub spec fn shows_its_cuts(stages: [Stage], i: Int) -> Bool {
+  every x: Column, y: Row {
+    (stages[i].block.at(x, y) is :gone) == (i > 0 and stages[i - 1].block.at(x, y) is not :raised)
   }
 }
 
