@@ -29,6 +29,10 @@ fn wanted_order(design: Design) -> List<Ink> {
 }
 
 pub fn make(design: Design) -> Plan {
+  // There's always an answer. The search for the gentlest order goes one call deeper for each ink.
+  claim never panics except ["deep recursion"]
+  claim terminates
+
   // No step's ink is printed after one that it can't cover.
   claim if result is :printable(steps) {
     every later in 0..steps.size {
