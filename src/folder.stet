@@ -26,6 +26,9 @@ fn design_path(folder: Path) -> Path { "{folder}/picture.json" }
 
 // Returns none if nothing has been saved there.
 pub fn load(folder: Path) -> Design? {
+  // Only a file that's missing counts as no picture, since a new one would be saved over it.
+  claim if succeeds and result is none { io.read failed io.Error { reason: :missing, .. } }
+
   contents = io.read(design_path(folder)) catch e {
     if e.reason is :missing { return none }
     fail Failure { message: "can't read the picture: {e}" }
@@ -35,6 +38,12 @@ pub fn load(folder: Path) -> Design? {
 }
 
 pub fn save(folder: Path, design: Design) {
+  claim if succeeds {
+    any io.save(_, contents, durable) returned _ {
+      durable and contents == design_file.encode(design).bytes
+    }
+  }
+
   io.save(design_path(folder), design_file.encode(design))
 }
 
@@ -42,5 +51,8 @@ pub fn guides_path(folder: Path) -> Path { "{folder}/guides.html" }
 
 // All the sheets are in one file, so that those of two different plans can't get mixed up.
 pub fn save_guides(folder: Path, design: Design, steps: [Step]) {
+  // The guides are drawn from this design's own plan, whole and in order.
+  proved require plan.make(design) is :printable(planned) and planned == steps
+
   io.save(guides_path(folder), guides.document(design, steps).text())
 }

@@ -22,6 +22,12 @@ data Options { folder: cli.File }
 
 Options is cli.Cli { folder as "FOLDER" }
 
+// A picture is only saved once the folder is ours, and what it held has been read without trouble.
+claim before folder.save(_, _) { folder.reserve returned _ and folder.load returned _ }
+
+// Nothing else touches a file.
+claim never uses files except [folder.reserve, folder.load, folder.save, folder.save_guides]
+
 // How long the screen has to close after a signal such as SIGTERM.
 const time_to_stop = 5s
 const save_interval = 250ms
@@ -32,6 +38,12 @@ type State { app: App, saved: Frozen<Design>? }
 fn State.has_changes(self) -> Bool { @saved != @app.work.design }
 
 fn State.save(edit self, path: Path) {
+  claim if succeeds {
+    folder.save(design: old @app.work.design.value) returned _ and @saved == old @app.work.design
+  }
+
+  claim if fails { @saved is none }
+
   // A save that fails may have replaced the file all the same.
   @saved = none
   folder.save(path, @app.work.design.value)
@@ -47,6 +59,17 @@ fn autosave(edit state: State, path: Path) {
 }
 
 fn save_at_exit(edit state: State, path: Path) {
+  // Changes that aren't saved yet are either saved now, or printed.
+  claim if succeeds and (old state).saved != (old state).app.work.design {
+    folder.save(design: old state.app.work.design.value) returned _
+  }
+
+  claim if fails {
+    any Console.print(text) returned _ {
+      text == design_file.encode(old state.app.work.design.value)
+    }
+  }
+
   if not state.has_changes() { return }
   state.save(path) catch e {
     Console.print(design_file.encode(state.app.work.design.value))
@@ -97,6 +120,11 @@ fn run_on_screen(edit state: State, path: Path) -> (ui.Ending, unix.SignalKind?)
 }
 
 fn run(path: Path) -> ui.Ending {
+  // However the screen closes, there's a last save, and its failure isn't hidden.
+  claim after run_on_screen(_, _) returned _ { save_at_exit called }
+  claim after run_on_screen(_, _) failed { save_at_exit called }
+  claim if succeeds { save_at_exit never failed }
+
   _lock = folder.reserve(path)
   loaded = folder.load(path)
   saved = loaded.map(design => Frozen.of(design))
