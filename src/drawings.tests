@@ -25,9 +25,13 @@ pub fn Drawing.new(size_mm: (Int, Int), size_units: (Int, Int)) -> Drawing {
   Drawing { size_mm, size_units, nearby: List.filled_by(size_units.0 * size_units.1, _ => []) }
 }
 
+// About one dot of an office printer.
+const finest_line_mm = 0.04
+
 // Draws over what's there already.
 pub fn Drawing.draw(edit self, path: Str, pen: Pen) {
   (columns, rows) = @size_units
+  expect pen.stroke is none or pen.stroke_width * F64(@size_mm.0) / F64(columns) >= finest_line_mm
   reach = pen.stroke_width / 2.0
   for corners in take read_path(path) {
     (left, right) = units_near(corners.map(corner => corner.0), reach, columns)

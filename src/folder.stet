@@ -51,7 +51,6 @@ pub fn guides_path(folder: Path) -> Path { "{folder}/guides.html" }
 
 // All the sheets are in one file, so that those of two different plans can't get mixed up.
 pub fn save_guides(folder: Path, design: Design, steps: [Step]) {
-  // The guides are drawn from this design's own plan, whole and in order.
   proved require plan.make(design) is :printable(planned) and planned == steps
 
   io.save(guides_path(folder), guides.document(design, steps).text())

@@ -14,6 +14,9 @@ const hatched = "m0 .5l.5 -.5m-.5 1l1 -1m-.5 1l.5 -.5"
 const diamond = "m.5 .1l.4 .4l-.4 .4l-.4 -.4z"
 
 pub fn document(design: Design, steps: [Step]) -> Html {
+  // The guides are drawn from this design's own plan, whole and in order.
+  proved require plan.make(design) is :printable(planned) and planned == steps
+
   sheets = List.filled_by(steps.size, at => sheet(design, steps, at))
   """
     <!doctype html>

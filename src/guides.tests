@@ -81,6 +81,19 @@ test "a sheet shows what to keep, what to cut and what's thin, mirrored" {
   })
 }
 
+// The sheet's words have to agree with its drawing.
+fn expect_words(sheet: Sheet, block: Grid<Look>, previous_ink: Str?, ink: Str) {
+  expect sheet.words.contains(match previous_ink {
+    some(name) => "Cut away what stays {name}, then print {ink}."
+    none if block.count(:hatched) > 0 => "Cut away what stays bare paper, then print {ink}."
+    none => "There's nothing to cut yet. Print the whole block in {ink}."
+  })
+
+  diamonds = block.count(:dark_with_diamond)
+  expect sheet.words.contains("Too thin") == (diamonds > 0)
+  expect diamonds == 0 or sheet.words.contains("Too thin: {diamonds} square")
+}
+
 // Carves a block and prints it, knowing only what's on the sheets.
 fn expect_sheets_print_the_picture(design: Design) {
   sheets = sheets_for(design)
@@ -94,9 +107,15 @@ fn expect_sheets_print_the_picture(design: Design) {
       tin => sheet.words.starts_with("Stage {at + 1} of {sheets.size}: {tin.name} ")
     ) else panic("no ink")
     expect printed.all(below => design.coverage.can_cover(ink, below))
-    printed.push(ink)
 
     block = block_on(sheet)
+    expect_words(
+      sheet,
+      block,
+      printed.last().map(last => design.name_of(last)),
+      design.name_of(ink),
+    )
+    printed.push(ink)
     for y in 0..30 {
       for x in 0..36 {
         look = block.at(x, y)
@@ -126,6 +145,12 @@ test "someone who follows only the sheets prints the picture" (
 
 test "the sheets print the harbor, and a picture with all nine inks" {
   expect_sheets_print_the_picture(Design.new(each(harbor.sketch(), sketch(["012345678", "8.7"]))))
+}
+
+test "a single square to cut, or a single thin one, is told of" {
+  var design = Design.new(Grid.filled_by((_, _) => some(Ink(0))))
+  design.picture.set(3, 5, each(none, some(Ink(7))))
+  expect_sheets_print_the_picture(design)
 }
 
 test "a sheet is the size of the block, and says so" {

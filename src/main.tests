@@ -4,8 +4,10 @@ import server/scenarios {
   HostProcess, becomes_true, power_loss, read_file, run_command, set_disk_fault, start_command,
   wait, write_file,
 }
+import ./guides
 import ./picture { Picture }
-import ./sessions { home }
+import ./plan
+import ./sessions { cells_of, home }
 import ./sketches { sketch }
 
 // Clears the picture, and paints one red square.
@@ -13,11 +15,13 @@ const paint_a_square = "x{home}5  "
 
 fn on_machine(scene: fn()) { scenarios.run(main, autostart: false, scene) }
 
-fn screen(program: HostProcess) -> Text {
+fn frame_of(program: HostProcess) -> tui.Frame {
   var pane = tui.Pane.new(80, 24, 0)
   _ = pane.push(program.terminal_output().bytes)
-  pane.frame(0).text()
+  pane.frame(0)
 }
+
+fn screen(program: HostProcess) -> Text { frame_of(program).text() }
 
 fn press(program: HostProcess, keys: Str, expected: Str) {
   program.type_text(keys)
@@ -50,6 +54,33 @@ test "a new print starts with the harbor, and carries on where it was left" with
     second = open_print()
     press(second, "", "Order  Red")
     quit(second)
+  })
+}
+
+test "a new print is saved even if nothing is painted" with scenarios {
+  on_machine(() => {
+    quit(open_print())
+    expect saved_picture() == harbor.sketch()
+  })
+}
+
+test "the harbor's inks and thin marks can be told apart on any terminal" with scenarios {
+  settings: List<Str> = each(["COLORTERM=truecolor"], ["NO_COLOR=1"], ["TERM=vt100"])
+  scenarios.run(main, autostart: false, settings: settings, () => {
+    program = open_print()
+    program.type_text("t")
+    wait(1s)
+    var shades = List<tui.Color>()
+    for row in cells_of(frame_of(program))[2..17] {
+      for (symbol, style) in row[1..37] {
+        shades.push_unique(if symbol == '▀' { style.color } else { style.background })
+        shades.push_unique(style.background)
+      }
+    }
+
+    // Five inks, bare paper, the marks and the cursor.
+    expect shades.size == 8
+    quit(program)
   })
 }
 
@@ -250,6 +281,9 @@ test "g writes a guide for every color, in place of the old ones" with scenarios
     program = open_print()
     press(program, "g", "Wrote 5 guides to print from a browser: print/guides.html")
     expect guide_count() == 5
+    design = Design.new(harbor.sketch())
+    :printable(steps) = plan.make(design) else panic("it can't be printed")
+    expect read_file("print/guides.html") == guides.document(design, steps).text()
 
     press(program, paint_a_square, "Order  Red")
     expect not screen(program).contains("Wrote")

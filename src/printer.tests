@@ -102,7 +102,20 @@ fn outline_of(shape: Tag) -> Text {
   "M0 0h{width}v{height}h-{width}z"
 }
 
-// Returns the sheets of paper that come out, supposing that each section fits on one.
+// A4, which is narrower than Letter.
+const paper_width_mm = 210
+
+// A browser shrinks or crops what's too wide for the paper.
+fn expect_to_fit(drawing: Drawing, rules: [Rule]) {
+  [margin, section] = [("@page", "margin"), ("section", "width")].map(((selector, property)) => {
+    rule = rules.last_where(rule => rule.selector == selector and rule.property == property)
+    number_before(rule?.value else "0mm", "mm")
+  }) else panic("not two lengths")
+
+  expect max(drawing.size_mm.0, section) <= paper_width_mm - 2 * margin
+}
+
+// Returns the sheets of paper that come out, supposing that each section is short enough for one.
 pub fn print(page: Str) -> List<Sheet> {
   rules = page.split_text("<style>")
     .list()
@@ -129,7 +142,11 @@ pub fn print(page: Str) -> List<Sheet> {
     }
   }
 
-  for edit sheet in sheets { sheet.words = sheet.words.words().list().join(" ") }
+  for edit sheet in sheets {
+    sheet.words = sheet.words.words().list().join(" ")
+    for drawing in sheet.drawings { expect_to_fit(drawing, rules) }
+  }
+
   sheets
 }
 
