@@ -43,14 +43,15 @@ test "names that don't fit in the order give way to digits" {
   expect press(edit app, "\te{"y".repeat(80)}\r").contains("Order  1  2")
 }
 
+const names = ["Sky", "Sun", "Sand", "Sea", "Red", "Pine", "Umber", "Navy", "Black"]
+
 // The screen's row for this ink, and the column that's headed by the other.
 fn place_in_table(screen: Str, top: Ink, below: Ink) -> (Int, Int) {
   lines = screen.lines()
   headings =
     lines.find_where(line => line.words().list().join("") == "123456789") else panic("no headings")
-  row = lines.find_where(
-    line => line.trim().starts_with("{top + 1}  {app_with([]).work.design.shelf[top].name} ")
-  ) else panic("no row")
+  row = lines.find_where(line => line.trim().starts_with("{top + 1}  {names[top]} "))
+    else panic("no row")
   (row, lines[headings].find('1' + u8(below)) else panic("no column"))
 }
 
