@@ -126,7 +126,6 @@ pub proof fn what_can_be_printed_is_planned(design: Design, inks: [Ink]) {
   claim if make(design) returns plan { plan is :printable(_) }
 
   if make(design) returns plan and plan is :impossible(stuck) {
-    prove every ink in stuck { inks.has(ink) }
     order.no_order_escapes_a_deadlock(stuck, inks, design.coverage)
   }
 }

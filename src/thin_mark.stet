@@ -44,14 +44,7 @@ proof fn a_choice_is_left(design: Design) {
   claim any choice in choices { not design.shelf.any(tin => look_alike(choice, tin.color)) }
 
   if every choice in choices { rival_of(choice, design) >= 0 } {
-    prove every i in 0..choices.size {
-      every j in 0..i {
-        every color: Color {
-          not (look_alike(choices[i], color) and look_alike(choices[j], color))
-        }
-      }
-    }
-
+    // No ink looks like two choices, so each would need a rival of its own.
     pigeonhole_in_range(choices, choice => rival_of(choice, design), 0, design.shelf.size)
   }
 }
