@@ -28,6 +28,7 @@ fn design_path(folder: Path) -> Path { "{folder}/picture.json" }
 pub fn load(folder: Path) -> Design? {
   // Only a file that's missing counts as no picture, since a new one would be saved over it.
   claim if succeeds and result is none { io.read failed io.Error { reason: :missing, .. } }
+  claim if succeeds { design_file.decode never failed }
 
   contents = io.read(design_path(folder)) catch e {
     if e.reason is :missing { return none }
