@@ -162,6 +162,22 @@ test "a second window can't open the same print" with scenarios {
   })
 }
 
+test "a window whose folder was renamed leaves alone the print that took its name" with scenarios {
+  on_machine(() => {
+    first = open_print()
+    wait(1s)
+    io.rename("print", "earlier")
+    second = open_print()
+    second.type_text(paint_a_square)
+    quit(second)
+
+    first.type_text("xq")
+    exit_code = first.wait_for_exit(1s)
+    expect saved_picture() == sketch(["4"])
+    expect exit_code == 1 and first.terminal_output().contains(`"rows"`)
+  })
+}
+
 test "a full disk is reported until there's room again" with scenarios {
   on_machine(() => {
     program = open_print()
