@@ -264,6 +264,54 @@ test "whatever the disk does, the picture ends up saved or printed" (events: Eve
   })
 }
 
+type Meddling = paint | write_guides | pause | put_picture(Stray) | put_text | move_away
+type Stray = Int where 5 <= it <= 8
+type Meddlings = List<Meddling> where it.size <= 10
+
+// The other program might be an editor, a restore from a backup or a folder that's synced.
+test "what another program puts in the folder is kept, and so is the member's picture" (
+  events: Meddlings,
+) with scenarios {
+  on_machine(() => {
+    program = open_print()
+    program.type_text(paint_a_square)
+    wait(1s)
+    var row = "4", theirs: Text? = none
+    for event in events + [Meddling.paint] {
+      match event {
+        :paint => {
+          program.type_text("l  ")
+          row.add("4")
+        }
+        :write_guides => program.type_text("g")
+        :pause => wait(300ms)
+        :put_picture(ink) => theirs = design_file.encode(Design.new(sketch(["{ink}"])))
+        :put_text => theirs = "shopping list"
+        :move_away => {
+          theirs = none
+          for name in ["picture.json", "guides.html"] { io.remove("print/{name}") }
+        }
+      }
+
+      if event is :put_picture(_) | :put_text and theirs is some(text) {
+        write_file("print/picture.json", text)
+        write_file("print/guides.html", "their guides")
+      }
+    }
+
+    program.type_text("q")
+    exit_code = program.wait_for_exit(1s)
+    if theirs is none {
+      expect exit_code == 0 and saved_picture() == sketch([row])
+    } else {
+      expect read_file("print/picture.json") == theirs
+      expect read_file("print/guides.html") == "their guides"
+      expect exit_code == 1
+      expect program.terminal_output().contains("\"{"5".repeat(row.size).pad_end(36, '.')}\"")
+    }
+  })
+}
+
 test "a picture that can't be read isn't replaced by a new one" with scenarios {
   on_machine(() => {
     write_file("print/picture.json/inside", "")
