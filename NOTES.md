@@ -36,7 +36,8 @@
 - The design is saved in picture.json a quarter of a second after a change, and however the program
   is told to stop. If the last save fails, the file's text is printed instead, and the exit code is 1.
 - An unfinished shape and the undo history aren't saved.
-- A damaged picture.json is reported and left alone. Edits made to it while the print is open are
-  lost at the next save. Only one window can have a print open.
+- A damaged picture.json is reported and left alone. Only one window can have a print open.
+- If another program changes picture.json while the print is open, saving and `g` fail, and say so,
+  until that file is moved away.
 - guides.html only changes when `g` writes it, so it stays as it was while the member paints on.
 - Colors are sent even under NO_COLOR, since they are the picture.

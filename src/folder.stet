@@ -7,6 +7,10 @@ import ./plan { Step }
 
 pub data Failure { message: LogLine }
 
+pub Failure is Shown {
+  fn text(self) -> LogLine { @message }
+}
+
 // Makes the folder if it's new, and keeps other copies of the program out for as long as the result
 // is held, since each would save over the other's work.
 pub fn reserve(folder: Path) -> io.Lock {

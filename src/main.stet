@@ -14,7 +14,6 @@ import ./design_file
 import ./folder { Failure }
 import ./harbor
 import ./view
-import ./work { Work }
 
 // Paints a picture, and plans how to print it from one block. The work is kept in FOLDER, and a new
 // one starts with a sketch of a harbor.
@@ -23,7 +22,12 @@ data Options { folder: cli.File }
 Options is cli.Cli { folder as "FOLDER" }
 
 // A picture is only saved once the folder is ours, and what it held has been read without trouble.
-claim before folder.save(_, _) { folder.reserve returned _ and folder.load returned _ }
+claim before folder.save(_, _) { folder.reserve returned _ }
+claim before folder.save(_, _) { folder.load returned _ }
+
+// Each write comes after a fresh look at picture.json, which found nobody else's work there.
+claim before folder.save(_, _) inside State.save { State.check_folder returned _ }
+claim before folder.save_guides(_, _, _) inside write_guides { State.check_folder returned _ }
 
 // Nothing else touches a file.
 claim never uses files except [folder.reserve, folder.load, folder.save, folder.save_guides]
@@ -32,10 +36,30 @@ claim never uses files except [folder.reserve, folder.load, folder.save, folder.
 const time_to_stop = 5s
 const save_interval = 250ms
 
-// `saved` is the design that the folder is known to hold.
-type State { app: App, saved: Frozen<Design>? }
+type State {
+  app: App,
+  // The design that the folder is known to hold.
+  saved: Frozen<Design>?,
+  // The design that this window last loaded or saved, and any that it has tried to save since.
+  own: List<Frozen<Design>>,
+}
 
 fn State.has_changes(self) -> Bool { @saved != @app.work.design }
+
+// Whether this window may replace what picture.json holds.
+fn State.may_replace(self, found: Design?) -> Bool {
+  design = found else return true
+  design == @app.work.design.value or @own.any(own => own.value == design)
+}
+
+// The lock doesn't stop an editor from changing the file, or another folder from taking the name.
+fn State.check_folder(self, path: Path) {
+  claim if succeeds { last folder.load returned found and @may_replace(found) }
+
+  if not @may_replace(folder.load(path)) {
+    fail Failure { message: "another program has changed picture.json" }
+  }
+}
 
 fn State.save(edit self, path: Path) {
   claim if succeeds {
@@ -46,8 +70,10 @@ fn State.save(edit self, path: Path) {
 
   // A save that fails may have replaced the file all the same.
   @saved = none
+  @check_folder(path)
+  @own.push_unique(@app.work.design)
   folder.save(path, @app.work.design.value)
-  @saved = @app.work.design
+  (@saved, @own) = (@app.work.design, [@app.work.design])
 }
 
 // After a failure the member can go on painting, and the save is tried again.
@@ -78,12 +104,16 @@ fn save_at_exit(edit state: State, path: Path) {
 }
 
 // Returns what to tell the member.
-fn write_guides(work: Work, path: Path) -> Text {
+fn write_guides(state: State, path: Path) -> Text {
+  work = state.app.work
   match work.plan.value {
     :impossible(_) => "No guides were written, because these colors can't be printed."
     :printable([]) => "No guides were written, because the picture is blank."
     :printable(steps) => {
-      folder.save_guides(path, work.design.value, steps) catch e {
+      {
+        state.check_folder(path)
+        folder.save_guides(path, work.design.value, steps)
+      } catch e {
         return "No guides were written: {e}"
       }
 
@@ -113,7 +143,7 @@ fn run_on_screen(edit state: State, path: Path) -> (ui.Ending, unix.SignalKind?)
         // This comes first, so that a warning that it clears isn't drawn.
         autosave(edit draft, path)
         view.show(edit draft.app)
-        if ui.is_pressed(:char('g')) { draft.app.notice = write_guides(draft.app.work, path) }
+        if ui.is_pressed(:char('g')) { draft.app.notice = write_guides(draft, path) }
       },
     )
   })
@@ -128,7 +158,8 @@ fn run(path: Path) -> ui.Ending {
   _lock = folder.reserve(path)
   loaded = folder.load(path)
   saved = loaded.map(design => Frozen.of(design))
-  var state = State { app: App.new(loaded else Design.new(harbor.sketch())), saved }
+  app = App.new(loaded else Design.new(harbor.sketch()))
+  var state = State { app, saved, own: if saved is some(design) { [design] } else { [] } }
   (ending, received) = run_on_screen(edit state, path) catch e {
     save_at_exit(edit state, path)
     fail Failure { message: "can't use the terminal: {e}" }

@@ -178,6 +178,20 @@ test "a window whose folder was renamed leaves alone the print that took its nam
   })
 }
 
+test "a picture from elsewhere is reported until it's moved away" with scenarios {
+  on_machine(() => {
+    program = open_print()
+    wait(1s)
+    write_file("print/picture.json", design_file.encode(Design.new(sketch(["8"]))))
+    press(program, "g", "No guides were written: another program has changed picture.json")
+    press(program, paint_a_square, "Not saved: another program has changed picture.json")
+    io.rename("print/picture.json", "print/theirs.json")
+    expect becomes_true(1s, () => not screen(program).contains("Not saved"))
+    expect saved_picture() == sketch(["4"])
+    quit(program)
+  })
+}
+
 test "a full disk is reported until there's room again" with scenarios {
   on_machine(() => {
     program = open_print()
