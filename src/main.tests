@@ -104,6 +104,20 @@ test "a signal saves the last stroke, and the terminal is put back" with scenari
   })
 }
 
+test "a second Ctrl-C doesn't cut the last save short" with scenarios {
+  on_machine(() => {
+    program = open_print()
+    wait(1s)
+    set_disk_fault(:slow(1s))
+    program.type_text(paint_a_square + "\x03")
+    wait(500ms)
+
+    // The terminal is back to normal by now, so the key is a signal.
+    program.signal(:int)
+    expect program.wait_for_exit(10s) == 130 and saved_picture() == sketch(["4"])
+  })
+}
+
 test "a stroke survives a power cut a second later" with scenarios {
   on_machine(() => {
     press(open_print(), paint_a_square, "Order  Red")
