@@ -34,6 +34,13 @@ fn open_print() -> HostProcess {
   program
 }
 
+// `press` takes longer than the wait before a save, so this leaves a stroke that's still unsaved.
+fn paint_at_the_last_moment(program: HostProcess) {
+  program.type_text(paint_a_square)
+  wait(50ms)
+  expect screen(program).contains("Order  Red") and saved_picture() == harbor.sketch()
+}
+
 fn quit(program: HostProcess) {
   program.type_text("q")
   expect program.wait_for_exit(1s) == 0
@@ -96,7 +103,7 @@ test "a signal saves the last stroke, and the terminal is put back" with scenari
   (signal, exit_code) = each((unix.SignalKind.term, 143), (:hup, 129), (:int, 130), (:quit, 131))
   on_machine(() => {
     program = open_print()
-    press(program, paint_a_square, "Order  Red")
+    paint_at_the_last_moment(program)
     program.signal(signal)
     expect program.wait_for_exit(10s) == exit_code
     expect saved_picture() == sketch(["4"])
@@ -118,6 +125,38 @@ test "a second Ctrl-C doesn't cut the last save short" with scenarios {
   })
 }
 
+type Stop = key(Str) | signal(unix.SignalKind) | end_of_input
+
+test "no signal gets in the way of the last save, however the screen was closed" with scenarios {
+  (stop, exit_code) = each(
+    (Stop.key("q"), 0),
+    (:key("\x03"), 130),
+    (:end_of_input, 130),
+    (:signal(:term), 143),
+    (:signal(:hup), 129),
+    (:signal(:int), 130),
+    (:signal(:quit), 131),
+  )
+  next: unix.SignalKind = each(:term, :hup, :int, :quit)
+  delay = each(50ms, 1s, 7s)
+  on_machine(() => {
+    program = open_print()
+    set_disk_fault(:slow(8s))
+    paint_at_the_last_moment(program)
+    match stop {
+      :key(key) => program.type_text(key)
+      :signal(signal) => program.signal(signal)
+      :end_of_input => program.close_input()
+    }
+
+    wait(delay)
+    program.signal(next)
+    expect program.wait_for_exit(1m) == exit_code
+    power_loss()
+    expect saved_picture() == sketch(["4"])
+  })
+}
+
 test "a stroke survives a power cut a second later" with scenarios {
   on_machine(() => {
     press(open_print(), paint_a_square, "Order  Red")
@@ -130,7 +169,7 @@ test "a stroke survives a power cut a second later" with scenarios {
 test "the last stroke is saved when the input ends" with scenarios {
   on_machine(() => {
     program = open_print()
-    press(program, paint_a_square, "Order  Red")
+    paint_at_the_last_moment(program)
     program.close_input()
     expect program.wait_for_exit(10s) is not none and saved_picture() == sketch(["4"])
   })
