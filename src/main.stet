@@ -5,6 +5,7 @@ import cli
 import colors
 import io
 import screen_io { ScreenIo }
+import sockets
 import terminal
 import unix
 import extra/term_ui as ui
@@ -149,10 +150,23 @@ fn run_on_screen(edit state: State, path: Path) -> (ui.Ending, unix.SignalKind?)
   })
 }
 
-fn run(path: Path) -> ui.Ending {
+fn run_and_save(edit state: State, path: Path) -> (ui.Ending, unix.SignalKind?) {
   // However the screen closes, there's a last save, and its failure isn't hidden.
   claim after run_on_screen(_, _) returned _ { save_at_exit called }
   claim after run_on_screen(_, _) failed { save_at_exit called }
+  claim if succeeds { save_at_exit never failed }
+
+  outcome = run_on_screen(edit state, path) catch e {
+    save_at_exit(edit state, path)
+    fail Failure { message: "can't use the terminal: {e}" }
+  }
+
+  save_at_exit(edit state, path)
+  outcome
+}
+
+fn run(path: Path) -> ui.Ending {
+  claim never uses run_on_screen except [run_and_save]
   claim if succeeds { save_at_exit never failed }
 
   _lock = folder.reserve(path)
@@ -160,12 +174,11 @@ fn run(path: Path) -> ui.Ending {
   saved = loaded.map(design => Frozen.of(design))
   app = App.new(loaded else Design.new(harbor.sketch()))
   var state = State { app, saved, own: if saved is some(design) { [design] } else { [] } }
-  (ending, received) = run_on_screen(edit state, path) catch e {
-    save_at_exit(edit state, path)
-    fail Failure { message: "can't use the terminal: {e}" }
-  }
 
-  save_at_exit(edit state, path)
+  // The screen still gets these signals while it's open. After that, they'd cut the last save
+  // short.
+  (ending, received) =
+    sockets.ignore_signals([:term, :hup, :int, :quit], () => run_and_save(edit state, path))
 
   // This takes the place of main's exit code, so it has to wait until the save has succeeded.
   if received is some(signal) { Signals.exit_with_signal(signal) }
