@@ -157,6 +157,19 @@ test "no signal gets in the way of the last save, however the screen was closed"
   })
 }
 
+test "a stroke is saved before Ctrl-Z suspends the program" with scenarios {
+  keys = each("", "\te")
+  on_machine(() => {
+    program = open_print()
+    paint_at_the_last_moment(program)
+    program.type_text(keys + "\x1a")
+    wait(50ms)
+    expect program.terminal_output().contains("\x1b[?1049l")
+    power_loss()
+    expect saved_picture() == sketch(["4"])
+  })
+}
+
 test "a stroke survives a power cut a second later" with scenarios {
   on_machine(() => {
     press(open_print(), paint_a_square, "Order  Red")
