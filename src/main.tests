@@ -170,6 +170,18 @@ test "a stroke is saved before Ctrl-Z suspends the program" with scenarios {
   })
 }
 
+test "no control key keeps a stroke from being saved in a quarter of a second" with scenarios {
+  key = u8(each(0..32))
+  on_machine(() => {
+    program = open_print()
+    paint_at_the_last_moment(program)
+    program.type_bytes([key])
+    wait(250ms)
+    power_loss()
+    expect saved_picture() == sketch(["4"])
+  })
+}
+
 test "a stroke survives a power cut a second later" with scenarios {
   on_machine(() => {
     press(open_print(), paint_a_square, "Order  Red")
