@@ -80,7 +80,15 @@ fn State.save(edit self, path: Path) {
 // After a failure the member can go on painting, and the save is tried again.
 fn autosave(edit state: State, path: Path) {
   if not state.has_changes() { return state.app.save_problem.clear() }
-  if ui.every("save", save_interval) {
+
+  // Ctrl-Z goes on to suspend the program, and its timers.
+  var is_suspending = false
+  ui.intercept_keys(event => {
+    is_suspending = event is :key(:char('z'), :ctrl)
+    false
+  })
+
+  if ui.every("save", save_interval) or is_suspending {
     state.save(path) catch e { state.app.save_problem = "Not saved: {e}" }
   }
 }
