@@ -28,3 +28,9 @@ test "no keys break a screen of any size, and undo takes them all back" (
   for _ in typed { app.work.undo() }
   expect app.work.design == app_with(["0147"]).work.design
 }
+
+test "u on the Inks screen undoes the change, and keeps a pen stroke that's under way" {
+  var app = app_with(["01"])
+  expect press(edit app, "d ll\tj ").contains("Sun can't cover Sky.")
+  expect press(edit app, "u").contains("Sun can cover Sky.") and app.easel.is_drawing()
+}
