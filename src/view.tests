@@ -34,3 +34,19 @@ test "u on the Inks screen undoes the change, and keeps a pen stroke that's unde
   expect press(edit app, "d ll\tj ").contains("Sun can't cover Sky.")
   expect press(edit app, "u").contains("Sun can cover Sky.") and app.easel.is_drawing()
 }
+
+test "away from the Paint screen, a shape that's under way makes no difference, and is kept" (
+  choices: List<u8>,
+) {
+  screen: Screen = each(:inks, :stages)
+  var plain = app_with(["0147"]), drawing = app_with(["0147"])
+  _ = press(edit drawing, "d ll")
+  easel = drawing.easel
+  (plain.screen, drawing.screen) = (screen, screen)
+  staying = keys.filter(key => key != "\t" and key != sessions.shift_tab)
+  for choice in choices.first_items(20) {
+    key = staying[choice % staying.size]
+    expect press(edit drawing, key) == press(edit plain, key)
+    expect drawing.work.design == plain.work.design and drawing.easel.draft() == easel.draft()
+  }
+}
