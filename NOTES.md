@@ -37,6 +37,7 @@
   is told to stop. If the last save fails, the file's text is printed instead, and the exit code is 1.
 - Ctrl-C and other requests to stop are ignored during the last save, so only `kill -9` ends one
   that hangs.
+- On the Paint screen, `u` drops an unfinished shape. On the others it undoes, and the shape waits.
 - An unfinished shape and the undo history aren't saved.
 - A damaged picture.json is reported and left alone. Only one window can have a print open.
 - If another program changes picture.json while the print is open, saving and `g` fail, and say so,

@@ -70,7 +70,11 @@ fn handle_keys(edit app: App) {
   if ui.is_pressed(:tab) { app.switch_screen(1) }
   if ui.is_pressed(:tab, mods: :shift) { app.switch_screen(-1) }
   if ui.is_pressed(:char('u')) {
-    if app.easel.is_drawing() { app.easel.cancel() } else { app.work.undo() }
+    if app.screen is :paint and app.easel.is_drawing() {
+      app.easel.cancel()
+    } else {
+      app.work.undo()
+    }
   }
 
   if ui.is_pressed(:char('U')) { app.work.redo() }
