@@ -449,6 +449,17 @@ test "g writes a guide for every color, in place of the old ones" with scenarios
   })
 }
 
+test "a window that's too small still says that the guides weren't written" with scenarios {
+  on_machine(() => {
+    program = open_print()
+    press(program, "g", "Wrote 5 guides")
+    press(program, paint_a_square, "Order  Red")
+    set_disk_fault(:full)
+    program.resize(70, 24)
+    press(program, "g", "No guides were written")
+  })
+}
+
 test "g says why it wrote nothing" with scenarios {
   on_machine(() => {
     program = open_print()
