@@ -13,6 +13,20 @@ test "a notice doesn't hide a failed save" {
   expect frame_after(edit app, "").text().contains("Not saved  Wrote 2 guides")
 }
 
+test "a failed save and a notice both show, whatever the window and the folder's name" {
+  size = each((80, 24), (79, 24), (80, 10), (50, 5), (221, 55))
+  folder = "harbor/".repeat(each(1, 6, 40))
+  var app = App {
+    ..app_with(["0"]),
+    screen: each(Screen.all),
+    save_problem: "Not saved: {folder}picture.json: the disk is full",
+    notice: "No guides were written: {folder}guides.html: the disk is full",
+  }
+
+  screen = frame_after(edit app, "", size).text()
+  expect screen.contains("Not saved") and screen.contains("No guides were written")
+}
+
 const keys: List<Text> = [" ", " ", " ", "\r", "\t", "\t", "\x1b[Z", "\x1b\x1b"]
   + "hjklHJKL0159dnbopftxuUe+-[]".char_list().map(key => "{key}")
 
