@@ -21,7 +21,8 @@ pub fn show(edit app: App) {
   ui.with_size((columns, rows) => {
     // The other keys are off, so that nobody paints where they can't see.
     if columns < min_columns or rows < min_rows {
-      return ui.text("Make this window at least {min_columns} by {min_rows}, or press q to quit.")
+      ui.text("Make this window at least {min_columns} by {min_rows}, or press q to quit.")
+      return show_notice(app, columns)
     }
 
     show_header(app.screen)
@@ -38,7 +39,7 @@ pub fn show(edit app: App) {
       ("g", "write the guides"),
       ("q", "quit"),
     ])
-    show_notice(app)
+    show_notice(app, columns)
     handle_keys(edit app)
   })
 }
@@ -55,11 +56,14 @@ fn show_header(current: Screen) {
   )
 }
 
-fn show_notice(app: App) {
-  gap = if app.save_problem.is_empty() { "" } else { "  " }
+// A failed save leaves half of the row for a notice.
+fn show_notice(app: App, columns: Size) {
+  problem =
+    tui.truncate(app.save_problem, if app.notice.is_empty() { columns } else { columns / 2 })
+  gap = if problem.is_empty() { "" } else { "  " }
   ui.styled_text(
     [
-      Run { text: app.save_problem, style: widgets.alarm },
+      Run { text: problem, style: widgets.alarm },
       Run { text: gap + app.notice, style: widgets.strong },
     ],
     wraps: false,
