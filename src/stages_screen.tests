@@ -143,3 +143,12 @@ test "an ink that's as pink as the marks isn't shown as thin" {
   design.shelf[7].color = pink
   expect_screens_print_the_picture(design, (80, 24))
 }
+
+test "a diagonal groove shows on a block that's inked in fog gray" {
+  var design = Design.new(sketch(["00000", "0.000", "00.00", "00000"]))
+  design.shelf[0].color = rgb(0xc6c6c6)
+  design.measures.ridge_mm = 1
+  var app = App { ..App.new(design), screen: :stages }
+  block = grids_on(frame_after(edit app, ""))[0]
+  expect block.at(34, 1) != block.at(35, 0) and block.at(33, 2) != block.at(35, 0)
+}
