@@ -152,3 +152,42 @@ test "a diagonal groove shows on a block that's inked in fog gray" {
   block = grids_on(frame_after(edit app, ""))[0]
   expect block.at(34, 1) != block.at(35, 0) and block.at(33, 2) != block.at(35, 0)
 }
+
+// How far apart two colors are in red, green or blue, whichever is most.
+fn distance(a: Color, b: Color) -> Int {
+  [(a.red, b.red), (a.green, b.green), (a.blue, b.blue)]
+      .map(((x, y)) => (Int(x) - Int(y)).abs())
+      .max()
+    else 0
+}
+
+fn expect_surfaces_to_differ(ink: Color) {
+  var design = Design.new(sketch(["00777", "0077."]))
+  design.shelf[7].color = ink
+  var app = App { ..App.new(design), screen: :stages, stage: 1 }
+  frame = frame_after(edit app, "")
+  block = grids_on(frame)[0]
+  surfaces = [
+    ("raised", [33, 32]),
+    ("thinner", [31, 31]),
+    ("cut now", [35, 34]),
+    ("cut before", [1, 0]),
+  ]
+  for at, (words, columns) in surfaces {
+    expect columns.any(x => block.at(x, 0) == legend_color(frame, words))
+    for (_, others) in surfaces[..at] {
+      expect columns.all(
+        x => others.all(other => distance(block.at(x, 0), block.at(other, 0)) >= 32)
+      )
+    }
+  }
+}
+
+test "what's raised, thin, cut now and cut before look different in any ink" (ink: Color) {
+  expect_surfaces_to_differ(ink)
+}
+
+test "they look different in every gray" {
+  level = u8(5 * each(0..52))
+  expect_surfaces_to_differ(Color { red: level, green: level, blue: level })
+}
