@@ -26,6 +26,8 @@
   the thinnest ridge. So specks and sharp tips count. They're a warning, and never stop a guide.
 - On the screen, thin ridges are marked in pink. If an ink on the shelf looks like that pink, the
   marks take another bright color, which the legend shows.
+- On the screen, what's cut away is checkered in gray, or in tan or brown if the stage's ink is
+  close to that gray.
 - In a new print, each ink covers just those that are lighter. Changing an ink's color doesn't change
   what it covers. Every ink covers bare paper.
 - Inks that aren't in the picture get no stage, and are in nobody's way.

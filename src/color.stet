@@ -21,6 +21,14 @@ pub fn Color.lightness(self) -> Int {
   (299 * Int(@red) + 587 * Int(@green) + 114 * Int(@blue)) / 1000
 }
 
+// The largest of the differences in red, green and blue.
+pub fn Color.distance_to(self, other: Color) -> Int {
+  red = (Int(@red) - Int(other.red)).abs()
+  green = (Int(@green) - Int(other.green)).abs()
+  blue = (Int(@blue) - Int(other.blue)).abs()
+  max(red, max(green, blue))
+}
+
 test "a color reads back from its hex" (color: Color) {
   expect Color.from_hex(color.hex()) == color
 }

@@ -17,6 +17,14 @@ const rows_below = 4
 const just_cut_colors = [rgb(0xe4e4e4), rgb(0xc6c6c6)]
 const gone_colors = [rgb(0x6c6c6c), rgb(0x585858)]
 
+// Beside an ink that's close to those grays, the checkers are the colors of cork.
+const just_cut_tans = [rgb(0xf0d080), rgb(0xd8b060)]
+const gone_browns = [rgb(0x8a5014), rgb(0x704010)]
+
+fn checkers_beside(ink: Color, grays: [Color; 2], corks: [Color; 2]) -> [Color; 2] {
+  if grays.any(gray => gray.distance_to(ink) < 32) { corks } else { grays }
+}
+
 pub fn show(edit app: App) {
   adjust_measures(edit app)
   if app.work.plan.value is :printable(steps) and not steps.is_empty() {
@@ -79,22 +87,24 @@ fn show_stage(app: App, steps: [Step], scale: Size) {
 
 fn block_color(design: Design, step: Step, thin_color: Color, x: Column, y: Row) -> Color {
   if step.thin.at(x, y) { return thin_color }
+  ink = design.color_of(step.stage.ink)
   match step.stage.block.at(x, y) {
-    :raised => design.color_of(step.stage.ink)
-    :just_cut => just_cut_colors[(x + y) % 2]
-    :gone => gone_colors[(x + y) % 2]
+    :raised => ink
+    :just_cut => checkers_beside(ink, just_cut_colors, just_cut_tans)[(x + y) % 2]
+    :gone => checkers_beside(ink, gone_colors, gone_browns)[(x + y) % 2]
   }
 }
 
 fn show_legend(design: Design, step: Step, thin_color: Color) {
   thin = step.thin.count(true).with_noun("square", "squares")
+  ink = design.color_of(step.stage.ink)
   ui.styled_text(
     [
-      swatch(design.color_of(step.stage.ink)),
+      swatch(ink),
       plain(" raised  "),
-      swatch(just_cut_colors[0]),
+      swatch(checkers_beside(ink, just_cut_colors, just_cut_tans)[0]),
       plain(" cut now  "),
-      swatch(gone_colors[0]),
+      swatch(checkers_beside(ink, gone_colors, gone_browns)[0]),
       plain(" cut before  "),
       swatch(thin_color),
       plain(" thinner than {design.measures.ridge_mm} mm: {thin}"),
