@@ -7,6 +7,17 @@
 - **What does "prints a carving guide" mean?** We write a page for each color, at the block's true
   size, in a file that any browser can send to a printer.
 - **How thin is too thin?** It depends on the linoleum and the hand, so the member sets it.
+- **Should the order be fixed once carving has begun?** It isn't. Where inks could go in several
+  orders, a stroke or a new measure can pick another, and new guides then don't fit a block that's
+  partly cut. Nothing warns of that. The member could lock the order instead.
+- **Should `g` and `q` ask about an unfinished shape?** They don't. A stroke whose pen is still down
+  looks painted, but it's left out of the guides and lost at quitting.
+- **Should a cleared picture be kept?** After `x` and `q` it's gone, since undo isn't saved. We could
+  ask first, or keep a copy.
+- **Should old guides be flagged?** Nothing says when guides.html no longer matches the picture.
+- **Should an ink's name have a limit?** It has none. The screens shorten long names, so two that
+  begin alike differ only by digit and color. At 5 mm squares, we estimate that names of some 90
+  letters would push a guide onto a second page.
 
 ## Rules that must always hold
 1. Anything carved away stays gone in every later stage.
