@@ -47,7 +47,8 @@ type State {
 
 fn State.has_changes(self) -> Bool { @saved != @app.work.design }
 
-// Whether this window may replace what picture.json holds.
+// Whether this window may replace what picture.json holds. Nothing is lost if that's the design on
+// the screen, whoever wrote it.
 fn State.may_replace(self, found: Design?) -> Bool {
   design = found else return true
   design == @app.work.design.value or @own.any(own => own.value == design)

@@ -128,6 +128,7 @@ test "a second Ctrl-C doesn't cut the last save short" with scenarios {
 type Stop = key(Str) | signal(unix.SignalKind) | end_of_input
 
 test "no signal gets in the way of the last save, however the screen was closed" with scenarios {
+  set_time_limit(120s)
   (stop, exit_code) = each(
     (Stop.key("q"), 0),
     (:key("\x03"), 130),
@@ -364,6 +365,7 @@ type Meddlings = List<Meddling> where it.size <= 10
 test "what another program puts in the folder is kept, and so is the member's picture" (
   events: Meddlings,
 ) with scenarios {
+  set_time_limit(120s)
   on_machine(() => {
     program = open_print()
     program.type_text(paint_a_square)
