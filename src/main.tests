@@ -1,8 +1,8 @@
 // These tests run the real main on a simulated machine, where waiting takes no time.
 import extra/tui
 import server/scenarios {
-  HostProcess, becomes_true, power_loss, read_file, run_command, set_disk_fault, start_command,
-  wait, write_file,
+  HostProcess, becomes_true, holds, power_loss, read_file, run_command, set_disk_fault,
+  start_command, wait, write_file,
 }
 import ./guides
 import ./picture { Picture }
@@ -127,6 +127,14 @@ test "a second Ctrl-C doesn't cut the last save short" with scenarios {
 
 type Stop = key(Str) | signal(unix.SignalKind) | end_of_input
 
+fn Stop.send_to(self, program: HostProcess) {
+  match self {
+    :key(key) => program.type_text(key)
+    :signal(signal) => program.signal(signal)
+    :end_of_input => program.close_input()
+  }
+}
+
 test "no signal gets in the way of the last save, however the screen was closed" with scenarios {
   set_time_limit(120s)
   (stop, exit_code) = each(
@@ -144,12 +152,7 @@ test "no signal gets in the way of the last save, however the screen was closed"
     program = open_print()
     set_disk_fault(:slow(8s))
     paint_at_the_last_moment(program)
-    match stop {
-      :key(key) => program.type_text(key)
-      :signal(signal) => program.signal(signal)
-      :end_of_input => program.close_input()
-    }
-
+    stop.send_to(program)
     wait(delay)
     program.signal(next)
     expect program.wait_for_exit(1m) == exit_code
@@ -473,5 +476,67 @@ test "g says why it wrote nothing" with scenarios {
     press(program, "u\tj g", "because these colors can't be printed")
     expect read_file("print/guides.html") is none
     quit(program)
+  })
+}
+
+const right = "\x1b[C"
+const down = "\x1b[B"
+
+// These leave the pen down after five black squares, and a black box without its second corner.
+const start_a_stroke = "9d " + right.repeat(4)
+const start_a_box = "9b " + right.repeat(2) + down.repeat(2)
+
+const finish_the_shape = "No guides were written. Finish the shape on Paint, or drop it with Esc."
+const shape_left_out = "An unfinished shape was left out."
+
+fn harbor_with_stroke() -> Picture {
+  var painted = harbor.sketch()
+  for x in 18..=22 { painted.set(x, 15, 8) }
+  painted
+}
+
+test "a stroke whose pen is still down is saved at the end" with scenarios {
+  (stop, exit_code) = each((Stop.key("q"), 0), (:key("\x03"), 130), (:signal(:hup), 129))
+  on_machine(() => {
+    program = open_print()
+    press(program, start_a_stroke, "23,16 on")
+    stop.send_to(program)
+    expect program.wait_for_exit(10s) == exit_code and saved_picture() == harbor_with_stroke()
+    expect not program.terminal_output().contains("unfinished shape")
+  })
+}
+
+test "g lifts the pen, and the stroke is one step of undo" with scenarios {
+  on_machine(() => {
+    program = open_print()
+    press(program, start_a_stroke + "g", "Wrote 6 guides")
+    expect holds(read_file("print/guides.html"), "Stage 6 of 6: Black")
+    expect screen(program).contains("Space puts the pen down.")
+    program.type_text("u")
+    quit(program)
+    expect saved_picture() == harbor.sketch()
+  })
+}
+
+test "another tool, another screen or Ctrl-Z lifts the pen" with scenarios {
+  key = each("b", "\t", sessions.shift_tab, "\x1a")
+  on_machine(() => {
+    program = open_print()
+    wait(1s)
+    program.type_text(start_a_stroke + key)
+    wait(1s)
+    expect saved_picture() == harbor_with_stroke()
+  })
+}
+
+test "an unfinished box holds up the guides, and is reported at the end" with scenarios {
+  tabs = "\t".repeat(each(0..3))
+  on_machine(() => {
+    program = open_print()
+    press(program, start_a_box + tabs + "g", finish_the_shape)
+    expect read_file("print/guides.html") is none
+    quit(program)
+    expect saved_picture() == harbor.sketch()
+    expect program.terminal_output().cut_text("\x1b[?1049l").1?.contains(shape_left_out) == true
   })
 }
