@@ -24,15 +24,21 @@ pub fn Easel.new() -> Easel { Easel {} }
 
 pub fn Easel.is_drawing(self) -> Bool { not @points.is_empty() }
 
+// A stroke that's under way looks painted, but isn't in the design yet.
+pub fn Easel.is_pen_down(self) -> Bool { @tool is :pen and @is_drawing() }
+
 pub fn Easel.cancel(edit self) { @points.clear() }
 
 pub fn Easel.pick(edit self, tool: Tool) {
+  // A change of tool may drop a preview, but never a stroke.
+  proved require tool == @tool or not @is_pen_down()
+
   if tool != @tool { @cancel() }
   @tool = tool
 }
 
 pub fn Easel.move_by(edit self, dx: Int, dy: Int) {
-  if @tool is :pen and @is_drawing() { @points.push(@cursor) }
+  if @is_pen_down() { @points.push(@cursor) }
   @cursor = @cursor.moved(dx, dy)
 }
 

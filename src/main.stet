@@ -95,6 +95,8 @@ fn autosave(edit state: State, path: Path) {
 }
 
 fn save_at_exit(edit state: State, path: Path) {
+  proved require not state.app.easel.is_pen_down()
+
   // Changes that aren't saved yet are either saved now, or printed.
   claim if succeeds and (old state).saved != (old state).app.work.design {
     folder.save(design: old state.app.work.design.value) returned _
@@ -115,6 +117,9 @@ fn save_at_exit(edit state: State, path: Path) {
 
 // Returns what to tell the member.
 fn write_guides(state: State, path: Path) -> Text {
+  // No guides are written while the screen shows a stroke or a shape that they'd leave out.
+  claim before folder.save_guides(_, _, _) { not state.app.easel.is_drawing() }
+
   work = state.app.work
   match work.plan.value {
     :impossible(_) => "No guides were written, because these colors can't be printed."

@@ -5,6 +5,7 @@ import server/scenarios {
   start_command, wait, write_file,
 }
 import ./guides
+import ./painter { Key, Keys, Painter }
 import ./picture { Picture }
 import ./plan
 import ./sessions { cells_of, home }
@@ -127,6 +128,17 @@ test "a second Ctrl-C doesn't cut the last save short" with scenarios {
 
 type Stop = key(Str) | signal(unix.SignalKind) | end_of_input
 
+// Every way to stop, and its exit code.
+const stops: List<(Stop, Int)> = [
+  (:key("q"), 0),
+  (:key("\x03"), 130),
+  (:end_of_input, 130),
+  (:signal(:term), 143),
+  (:signal(:hup), 129),
+  (:signal(:int), 130),
+  (:signal(:quit), 131),
+]
+
 fn Stop.send_to(self, program: HostProcess) {
   match self {
     :key(key) => program.type_text(key)
@@ -137,15 +149,7 @@ fn Stop.send_to(self, program: HostProcess) {
 
 test "no signal gets in the way of the last save, however the screen was closed" with scenarios {
   set_time_limit(120s)
-  (stop, exit_code) = each(
-    (Stop.key("q"), 0),
-    (:key("\x03"), 130),
-    (:end_of_input, 130),
-    (:signal(:term), 143),
-    (:signal(:hup), 129),
-    (:signal(:int), 130),
-    (:signal(:quit), 131),
-  )
+  (stop, exit_code) = each(stops)
   next: unix.SignalKind = each(:term, :hup, :int, :quit)
   delay = each(50ms, 1s, 7s)
   on_machine(() => {
@@ -538,5 +542,41 @@ test "an unfinished box holds up the guides, and is reported at the end" with sc
     quit(program)
     expect saved_picture() == harbor.sketch()
     expect program.terminal_output().cut_text("\x1b[?1049l").1?.contains(shape_left_out) == true
+  })
+}
+
+fn guides_for(design: Design) -> Text? {
+  :printable(steps) = plan.make(design) else return none
+  if steps.is_empty() { none } else { guides.document(design, steps).text() }
+}
+
+test "what looks painted reaches the guides and the saved picture, whatever the keys" (
+  starts_with_pen: Bool,
+  keys: Keys,
+  way: u8,
+) with scenarios {
+  set_time_limit(120s)
+  (stop, exit_code) = stops[way % stops.size]
+  on_machine(() => {
+    program = open_print()
+    var model = Painter.new(), written: Text? = none
+    for key in [if starts_with_pen { Key.pen } else { :box }, :space] + keys {
+      // On Inks, Space would change what covers what.
+      if key is :space and not model.is_on_paint() { continue }
+      program.type_text(key.typed)
+      wait(100ms)
+      model.press(key)
+      if key is :guides and not model.has_unfinished_box() {
+        written = guides_for(Design.new(model.picture())) else written
+      }
+
+      expect read_file("print/guides.html") == written
+      expect screen(program).contains(finish_the_shape)
+        == (key is :guides and model.has_unfinished_box())
+    }
+
+    stop.send_to(program)
+    expect program.wait_for_exit(10s) == exit_code and saved_picture() == model.picture()
+    expect program.terminal_output().contains(shape_left_out) == model.has_unfinished_box()
   })
 }
