@@ -10,8 +10,8 @@
 - **Should the order be fixed once carving has begun?** It isn't. Where inks could go in several
   orders, a stroke or a new measure can pick another, and new guides then don't fit a block that's
   partly cut. Nothing warns of that. The member could lock the order instead.
-- **Should `g` and `q` ask about an unfinished shape?** They don't. A stroke whose pen is still down
-  looks painted, but it's left out of the guides and lost at quitting.
+- **Is Ctrl-Z a request to stop?** For the pen, we assume so: it's lifted and the stroke is saved,
+  since a suspended program may never be resumed. An unfinished shape waits.
 - **Should a cleared picture be kept?** After `x` and `q` it's gone, since undo isn't saved. We could
   ask first, or keep a copy.
 - **Should old guides be flagged?** Nothing says when guides.html no longer matches the picture.
@@ -50,8 +50,14 @@
   is told to stop. If the last save fails, the file's text is printed instead, and the exit code is 1.
 - Ctrl-C and other requests to stop are ignored during the last save, so only `kill -9` ends one
   that hangs.
-- On the Paint screen, `u` drops an unfinished shape. On the others it undoes, and the shape waits.
-- An unfinished shape and the undo history aren't saved.
+- Choosing another tool, changing screen, `g` and any request to stop all lift the pen first, as
+  Space would. The stroke is one step of undo. Until the pen is lifted it isn't saved, and Esc or `u`
+  drops it.
+- An unfinished line, box, oval or polygon is a preview. While there's one, `g` writes nothing, and
+  says so. Stopping drops it, says so on standard error, and doesn't change the exit code.
+- On the Paint screen, Esc, `u` or another tool drops an unfinished shape. On the others the shape
+  waits and `u` undoes, and Esc only drops it straight after `g` has offered that.
+- The undo history isn't saved.
 - A damaged picture.json is reported and left alone. Only one window can have a print open.
 - If another program changes picture.json while the print is open, saving and `g` fail, and say so,
   until that file is moved away.

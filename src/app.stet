@@ -2,9 +2,13 @@
 import unicode
 import ./color { Color }
 import ./design { Design, Tin }
-import ./easel { Easel }
+import ./easel { Easel, Tool }
 import ./inks { Ink }
+import ./shapes
 import ./work { Work }
+
+pub const finish_the_shape =
+  "No guides were written. Finish the shape on Paint, or drop it with Esc."
 
 pub table Screen | title: Str {
   paint          | "Paint"
@@ -35,7 +39,26 @@ pub data App {
 
 pub fn App.new(take design: Design) -> App { App { work: Work.new(design) } }
 
+// Fixes a point at the cursor, and paints the shape if that finishes it.
+pub fn App.mark(edit self) {
+  shape = @easel.mark() else return
+  paint = @easel.paint
+  @work.change((edit design) => shapes.draw(edit design.picture, shape, paint))
+}
+
+pub fn App.lift_pen(edit self) {
+  claim not @easel.is_pen_down()
+
+  if @easel.is_pen_down() { @mark() }
+}
+
+pub fn App.pick_tool(edit self, tool: Tool) {
+  if tool != @easel.tool { @lift_pen() }
+  @easel.pick(tool)
+}
+
 pub fn App.switch_screen(edit self, by: Int) {
+  @lift_pen()
   @screen = Screen.all[(Int(@screen) + by).floor_mod(Screen.all.size)]
 }
 

@@ -80,8 +80,6 @@ fn State.save(edit self, path: Path) {
 
 // After a failure the member can go on painting, and the save is tried again.
 fn autosave(edit state: State, path: Path) {
-  if not state.has_changes() { return state.app.save_problem.clear() }
-
   // Ctrl-Z goes on to suspend the program, and its timers.
   var is_suspending = false
   ui.intercept_keys(event => {
@@ -89,6 +87,8 @@ fn autosave(edit state: State, path: Path) {
     false
   })
 
+  if is_suspending { state.app.lift_pen() }
+  if not state.has_changes() { return state.app.save_problem.clear() }
   if ui.every("save", save_interval) or is_suspending {
     state.save(path) catch e { state.app.save_problem = "Not saved: {e}" }
   }
@@ -115,11 +115,27 @@ fn save_at_exit(edit state: State, path: Path) {
   }
 }
 
+// The save comes before the report, since standard error may block.
+fn wrap_up(edit state: State, path: Path) {
+  state.app.lift_pen()
+  save_at_exit(edit state, path) catch e {
+    report_unfinished_shape(state.app)
+    fail e
+  }
+
+  report_unfinished_shape(state.app)
+}
+
+fn report_unfinished_shape(app: App) {
+  if app.easel.is_drawing() { io.print_error("An unfinished shape was left out.") }
+}
+
 // Returns what to tell the member.
 fn write_guides(state: State, path: Path) -> Text {
   // No guides are written while the screen shows a stroke or a shape that they'd leave out.
   claim before folder.save_guides(_, _, _) { not state.app.easel.is_drawing() }
 
+  if state.app.easel.is_drawing() { return app.finish_the_shape }
   work = state.app.work
   match work.plan.value {
     :impossible(_) => "No guides were written, because these colors can't be printed."
@@ -158,7 +174,10 @@ fn run_on_screen(edit state: State, path: Path) -> (ui.Ending, unix.SignalKind?)
         // This comes first, so that a warning that it clears isn't drawn.
         autosave(edit draft, path)
         view.show(edit draft.app)
-        if ui.is_pressed(:char('g')) { draft.app.notice = write_guides(draft, path) }
+        if ui.is_pressed(:char('g')) {
+          draft.app.lift_pen()
+          draft.app.notice = write_guides(draft, path)
+        }
       },
     )
   })
@@ -171,11 +190,11 @@ fn run_and_save(edit state: State, path: Path) -> (ui.Ending, unix.SignalKind?) 
   claim if succeeds { save_at_exit never failed }
 
   outcome = run_on_screen(edit state, path) catch e {
-    save_at_exit(edit state, path)
+    wrap_up(edit state, path)
     fail Failure { message: "can't use the terminal: {e}" }
   }
 
-  save_at_exit(edit state, path)
+  wrap_up(edit state, path)
   outcome
 }
 

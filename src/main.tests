@@ -545,6 +545,26 @@ test "an unfinished box holds up the guides, and is reported at the end" with sc
   })
 }
 
+test "when g offers Esc, it drops the shape on any screen" with scenarios {
+  (tool, tabs) = (each("n", "b", "o", "p"), "\t".repeat(each(0..3)))
+  on_machine(() => {
+    program = open_print()
+    press(program, tool + " l" + tabs + "g", finish_the_shape)
+    program.type_text("\x1b")
+    wait(100ms)
+    press(program, "g", "Wrote 5 guides")
+  })
+}
+
+test "an unfinished shape is reported even if the last save fails" with scenarios {
+  on_machine(() => {
+    program = open_print()
+    set_disk_fault(:full)
+    program.type_text(paint_a_square + start_a_box + "q")
+    expect program.wait_for_exit(1s) == 1 and program.terminal_output().contains(shape_left_out)
+  })
+}
+
 fn guides_for(design: Design) -> Text? {
   :printable(steps) = plan.make(design) else return none
   if steps.is_empty() { none } else { guides.document(design, steps).text() }

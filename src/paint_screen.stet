@@ -48,7 +48,7 @@ fn handle_keys(edit app: App) {
   }
 
   for tool in Tool.all {
-    if ui.is_pressed(:char(tool.key)) { app.easel.pick(tool) }
+    if ui.is_pressed(:char(tool.key)) { app.pick_tool(tool) }
   }
 
   if ui.is_pressed(:char('t')) { app.marks_thin = not app.marks_thin }
@@ -57,10 +57,7 @@ fn handle_keys(edit app: App) {
     app.work.change((edit design) => design.picture = picture.blank())
   }
 
-  if (ui.is_pressed(:char(' ')) or ui.is_pressed(:enter)) and app.easel.mark() is some(shape) {
-    paint = app.easel.paint
-    app.work.change((edit design) => shapes.draw(edit design.picture, shape, paint))
-  }
+  if ui.is_pressed(:char(' ')) or ui.is_pressed(:enter) { app.mark() }
 }
 
 fn show_picture(app: App, scale: Size) {

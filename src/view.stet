@@ -1,7 +1,7 @@
 // What every screen shows, and the keys that work on all of them.
 import extra/term_ui as ui
 import extra/tui { Run, Style }
-import ./app { App, Screen }
+import ./app { App, Screen, finish_the_shape }
 import ./inks_screen
 import ./paint_screen
 import ./stages_screen
@@ -12,7 +12,9 @@ const min_rows = 24
 
 // The caller handles g, which needs the disk.
 pub fn show(edit app: App) {
-  ui.intercept_keys(_ => {
+  ui.intercept_keys(event => {
+    // That notice offers Esc on every screen.
+    if app.notice == finish_the_shape and event is :key(:escape, :plain) { app.easel.cancel() }
     app.notice.clear()
     false
   })

@@ -43,9 +43,9 @@ test "no keys break a screen of any size, and undo takes them all back" (
   expect app.work.design == app_with(["0147"]).work.design
 }
 
-test "u on the Inks screen undoes the change, and keeps a pen stroke that's under way" {
+test "u on the Inks screen undoes the change, and keeps a box that's under way" {
   var app = app_with(["01"])
-  expect press(edit app, "d ll\tj ").contains("Sun can't cover Sky.")
+  expect press(edit app, "b ll\tj ").contains("Sun can't cover Sky.")
   expect press(edit app, "u").contains("Sun can cover Sky.") and app.easel.is_drawing()
 }
 
@@ -54,7 +54,7 @@ test "away from the Paint screen, a shape that's under way makes no difference, 
 ) {
   screen: Screen = each(:inks, :stages)
   var plain = app_with(["0147"]), drawing = app_with(["0147"])
-  _ = press(edit drawing, "d ll")
+  _ = press(edit drawing, each("n ll", "b ll", "o ll", "p ll"))
   easel = drawing.easel
   (plain.screen, drawing.screen) = (screen, screen)
   staying = keys.filter(key => key != "\t" and key != sessions.shift_tab)
