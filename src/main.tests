@@ -600,3 +600,19 @@ test "what looks painted reaches the guides and the saved picture, whatever the 
     expect program.terminal_output().contains(shape_left_out) == model.has_unfinished_box()
   })
 }
+
+const question = "Clear the whole picture? y clears it, any other key keeps it."
+
+test "x and then q only closes the question, and Ctrl-C keeps the picture" with scenarios {
+  on_machine(() => {
+    program = open_print()
+    program.type_text("xq")
+    wait(1s)
+    expect saved_picture() == harbor.sketch() and program.exit_code() is none
+    expect not screen(program).contains(question)
+
+    press(program, "x", question)
+    program.type_text("\x03")
+    expect program.wait_for_exit(1s) == 130 and saved_picture() == harbor.sketch()
+  })
+}
