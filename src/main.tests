@@ -585,14 +585,16 @@ test "what looks painted reaches the guides and the saved picture, whatever the 
       if key is :space and not model.is_on_paint() { continue }
       program.type_text(key.typed)
       wait(100ms)
+      wants_guides = key is :guides and not model.is_asked
       model.press(key)
-      if key is :guides and not model.has_unfinished_box() {
+      if wants_guides and not model.has_unfinished_box() {
         written = guides_for(Design.new(model.picture())) else written
       }
 
       expect read_file("print/guides.html") == written
       expect screen(program).contains(finish_the_shape)
-        == (key is :guides and model.has_unfinished_box())
+        == (wants_guides and model.has_unfinished_box())
+      expect screen(program).contains(question) == model.is_asked
     }
 
     stop.send_to(program)
@@ -614,5 +616,41 @@ test "x and then q only closes the question, and Ctrl-C keeps the picture" with 
     press(program, "x", question)
     program.type_text("\x03")
     expect program.wait_for_exit(1s) == 130 and saved_picture() == harbor.sketch()
+  })
+}
+
+// Every ASCII key but Ctrl-C, and some that are sent as sequences.
+const every_key: List<Text> = List
+    .filled_by(128, code => "{Char(u8(code))}")
+    .filter(key => key != "\x03")
+  + [right, sessions.shift_tab, "\x1b[3~", "é", "\x1b[200~y\x1b[201~"]
+
+test "no single key costs the picture, even if the program is stopped at once" with scenarios {
+  set_time_limit(120s)
+  key = each(every_key.filter(key => key != "\x1a"))
+  on_machine(() => {
+    program = open_print()
+    program.type_text(key)
+    wait(100ms)
+    if program.exit_code() is none { program.signal(:hup) }
+    expect program.wait_for_exit(10s) is not none and saved_picture() == harbor.sketch()
+  })
+}
+
+test "after x, every key but y closes the question, and does nothing else" with scenarios {
+  set_time_limit(120s)
+  on_machine(() => {
+    program = open_print()
+    press(program, start_a_stroke, "23,16 on")
+    before = cells_of(frame_of(program))
+    for key in every_key {
+      if key == "y" { continue }
+      program.type_text("x" + key)
+      wait(300ms)
+      expect cells_of(frame_of(program)) == before and program.exit_code() is none
+    }
+
+    expect saved_picture() == harbor.sketch() and read_file("print/guides.html") is none
+    expect not program.terminal_output().contains("\x1b[?1049l")
   })
 }

@@ -13,6 +13,8 @@ pub table Key | typed: Str {
   escape      | "\x1b"
   undo        | "u"
   guides      | "g"
+  clear       | "x"
+  yes         | "y"
 }
 
 // Few enough that the cursor never reaches an edge.
@@ -28,6 +30,7 @@ pub type Painter {
   // Paint is 0.
   screen: Int = 0,
   was_told_of_box: Bool = false,
+  pub readonly is_asked: Bool = false,
 }
 
 pub fn Painter.new() -> Painter { Painter {} }
@@ -59,11 +62,16 @@ fn Painter.finish(edit self) {
 }
 
 pub fn Painter.press(edit self, key: Key) {
+  if replace(edit @is_asked, false) {
+    if key is :yes { @pictures.push(picture.blank()) }
+    return
+  }
+
   was_told = replace(edit @was_told_of_box, key is :guides and @has_unfinished_box())
   if key is :tab | :guides | :box and @has_pen { @finish() }
   match key {
     :tab => @screen = (@screen + 1) % 3
-    :guides => {}
+    :guides | :yes => {}
     :escape => if @is_on_paint() or was_told { @trail.clear() }
     :undo => if @is_on_paint() and not @trail.is_empty() {
       @trail.clear()
@@ -80,6 +88,7 @@ pub fn Painter.press(edit self, key: Key) {
       if @has_pen != (key is :pen) { @trail.clear() }
       @has_pen = key is :pen
     }
+    :clear => @is_asked = @pictures.last() != picture.blank()
     :black => @paint = 8
   }
 }
