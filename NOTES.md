@@ -12,8 +12,6 @@
   partly cut. Nothing warns of that. The member could lock the order instead.
 - **Is Ctrl-Z a request to stop?** For the pen, we assume so: it's lifted and the stroke is saved,
   since a suspended program may never be resumed. An unfinished shape waits.
-- **Should a cleared picture be kept?** After `x` and `q` it's gone, since undo isn't saved. We could
-  ask first, or keep a copy.
 - **Should old guides be flagged?** Nothing says when guides.html no longer matches the picture.
 - **Should an ink's name have a limit?** It has none. The screens shorten long names, so two that
   begin alike differ only by digit and color. At 5 mm squares, we estimate that names of some 90
@@ -57,6 +55,9 @@
   says so. Stopping drops it, says so on standard error, and doesn't change the exit code.
 - On the Paint screen, Esc, `u` or another tool drops an unfinished shape. On the others the shape
   waits and `u` undoes, and Esc only drops it straight after `g` has offered that.
+- `x` asks before it clears a picture that isn't blank. `y` clears it, and `u` brings it back. Ctrl-C
+  and signals stop the program, and keep it. Any other key, even `q` or Ctrl-Z, only closes the
+  question. A stroke or a shape that's under way isn't cleared.
 - The undo history isn't saved.
 - A damaged picture.json is reported and left alone. Only one window can have a print open.
 - If another program changes picture.json while the print is open, saving and `g` fail, and say so,

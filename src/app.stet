@@ -25,6 +25,8 @@ pub data App {
   easel: Easel = Easel.new(),
   // Whether the painting screen marks the ridges that are too thin at any stage.
   marks_thin: Bool = false,
+  // Whether x has asked to clear the picture, so that the next key is the answer.
+  asks_to_clear: Bool = false,
   // The stage that the stages screen shows.
   stage: Size = 0,
   // The pair that's selected on the inks screen.

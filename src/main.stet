@@ -80,14 +80,14 @@ fn State.save(edit self, path: Path) {
 
 // After a failure the member can go on painting, and the save is tried again.
 fn autosave(edit state: State, path: Path) {
-  // Ctrl-Z goes on to suspend the program, and its timers.
+  // Ctrl-Z goes on to suspend the program, and its timers, unless it only closes the question.
   var is_suspending = false
   ui.intercept_keys(event => {
     is_suspending = event is :key(:char('z'), :ctrl)
     false
   })
 
-  if is_suspending { state.app.lift_pen() }
+  if is_suspending and not state.app.asks_to_clear { state.app.lift_pen() }
   if not state.has_changes() { return state.app.save_problem.clear() }
   if ui.every("save", save_interval) or is_suspending {
     state.save(path) catch e { state.app.save_problem = "Not saved: {e}" }

@@ -12,7 +12,7 @@ import ./sessions { cells_of, home }
 import ./sketches { sketch }
 
 // Clears the picture, and paints one red square.
-const paint_a_square = "x{home}5  "
+const paint_a_square = "xy{home}5  "
 
 fn on_machine(scene: fn()) { scenarios.run(main, autostart: false, scene) }
 
@@ -257,7 +257,7 @@ test "a window whose folder was renamed leaves alone the print that took its nam
     second.type_text(paint_a_square)
     quit(second)
 
-    first.type_text("xq")
+    first.type_text("xyq")
     exit_code = first.wait_for_exit(1s)
     expect saved_picture() == sketch(["4"])
     expect exit_code == 1 and first.terminal_output().contains(`"rows"`)
@@ -298,7 +298,7 @@ test "undoing a change whose save failed brings the saved picture back" with sce
     press(program, paint_a_square, "Order  Red")
     wait(1s)
     set_disk_fault(:error_after(syncs))
-    press(program, "x", "Not saved")
+    press(program, "xy", "Not saved")
     set_disk_fault(:ok)
     program.type_text("u")
     quit(program)
@@ -476,7 +476,7 @@ test "g says why it wrote nothing" with scenarios {
     set_disk_fault(:full)
     press(program, "g", "the disk is full")
     set_disk_fault(:ok)
-    press(program, "xg", "because the picture is blank")
+    press(program, "xyg", "because the picture is blank")
     press(program, "u\tj g", "because these colors can't be printed")
     expect read_file("print/guides.html") is none
     quit(program)
@@ -597,6 +597,8 @@ test "what looks painted reaches the guides and the saved picture, whatever the 
       expect screen(program).contains(question) == model.is_asked
     }
 
+    // The first q would only close the question.
+    if model.is_asked and stop is :key("q") { program.type_text("q") }
     stop.send_to(program)
     expect program.wait_for_exit(10s) == exit_code and saved_picture() == model.picture()
     expect program.terminal_output().contains(shape_left_out) == model.has_unfinished_box()
@@ -616,6 +618,16 @@ test "x and then q only closes the question, and Ctrl-C keeps the picture" with 
     press(program, "x", question)
     program.type_text("\x03")
     expect program.wait_for_exit(1s) == 130 and saved_picture() == harbor.sketch()
+  })
+}
+
+test "stopping during the question keeps the picture" with scenarios {
+  (stop, exit_code) = each(stops[1..])
+  on_machine(() => {
+    program = open_print()
+    press(program, start_a_stroke + "x", question)
+    stop.send_to(program)
+    expect program.wait_for_exit(10s) == exit_code and saved_picture() == harbor_with_stroke()
   })
 }
 

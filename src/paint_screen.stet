@@ -54,7 +54,7 @@ fn handle_keys(edit app: App) {
   if ui.is_pressed(:char('t')) { app.marks_thin = not app.marks_thin }
   if ui.is_pressed(:escape) { app.easel.cancel() }
   if ui.is_pressed(:char('x')) {
-    app.work.change((edit design) => design.picture = picture.blank())
+    app.asks_to_clear = app.work.design.picture != picture.blank()
   }
 
   if ui.is_pressed(:char(' ')) or ui.is_pressed(:enter) { app.mark() }

@@ -28,9 +28,15 @@ test "Esc or u drops a shape that isn't finished" {
 }
 
 test "clearing the picture can be undone and redone" {
-  expect painted_by("  x") == sketch([])
-  expect painted_by("  xu") == sketch(["0"])
-  expect painted_by("  xuU") == sketch([])
+  expect painted_by("  xy") == sketch([])
+  expect painted_by("  xyu") == sketch(["0"])
+  expect painted_by("  xyuU") == sketch([])
+}
+
+test "on a blank picture, x asks nothing" {
+  var app = app_with([])
+  expect not press(edit app, "x").contains("Clear the whole picture?")
+  expect painted_by("x  ") == sketch(["0"])
 }
 
 test "it says what's under the cursor, and what to do next" {

@@ -4,11 +4,14 @@ import extra/tui { Run, Style }
 import ./app { App, Screen, finish_the_shape }
 import ./inks_screen
 import ./paint_screen
+import ./picture
 import ./stages_screen
 import ./widgets
 
 const min_columns = 80
 const min_rows = 24
+
+const question = "Clear the whole picture? y clears it, any other key keeps it."
 
 // The caller handles g, which needs the disk.
 pub fn show(edit app: App) {
@@ -16,7 +19,7 @@ pub fn show(edit app: App) {
     // That notice offers Esc on every screen.
     if app.notice == finish_the_shape and event is :key(:escape, :plain) { app.easel.cancel() }
     app.notice.clear()
-    false
+    app.asks_to_clear and take_answer(edit app, event)
   })
 
   if ui.is_pressed(:char('q')) { ui.quit() }
@@ -46,6 +49,16 @@ pub fn show(edit app: App) {
   })
 }
 
+// Returns false for Ctrl-C, which goes on to stop the program.
+fn take_answer(edit app: App, event: tui.Event) -> Bool {
+  app.asks_to_clear = false
+  if event is :key(:char('y'), :plain) {
+    app.work.change((edit design) => design.picture = picture.blank())
+  }
+
+  event is not :key(:char('c'), :ctrl)
+}
+
 fn show_header(current: Screen) {
   tabs = Screen.all.map(screen => Run {
     text: " {screen.title} ",
@@ -58,15 +71,16 @@ fn show_header(current: Screen) {
   )
 }
 
-// A failed save leaves half of the row for a notice.
+// A failed save leaves half of the row for a notice, and more for the question.
 fn show_notice(app: App, columns: Size) {
-  problem =
-    tui.truncate(app.save_problem, if app.notice.is_empty() { columns } else { columns / 2 })
+  notice: Str = if app.asks_to_clear { question } else { app.notice }
+  shares = if app.asks_to_clear { 5 } else if notice.is_empty() { 1 } else { 2 }
+  problem = tui.truncate(app.save_problem, columns / shares)
   gap = if problem.is_empty() { "" } else { "  " }
   ui.styled_text(
     [
       Run { text: problem, style: widgets.alarm },
-      Run { text: gap + app.notice, style: widgets.strong },
+      Run { text: gap + notice, style: widgets.strong },
     ],
     wraps: false,
   )

@@ -27,8 +27,15 @@ test "a failed save and a notice both show, whatever the window and the folder's
   expect screen.contains("Not saved") and screen.contains("No guides were written")
 }
 
+test "the whole question shows beside a failed save" {
+  var app = App { ..app_with(["0"]), save_problem: "Not saved: picture.json: the disk is full" }
+  screen = press(edit app, "x")
+  expect screen.contains("Not saved") and screen.contains(question)
+  expect frame_after(edit app, "", (60, 10)).text().contains("Clear the whole picture? y clears")
+}
+
 const keys: List<Text> = [" ", " ", " ", "\r", "\t", "\t", "\x1b[Z", "\x1b\x1b"]
-  + "hjklHJKL0159dnbopftxuUe+-[]".char_list().map(key => "{key}")
+  + "hjklHJKL0159dnbopftxyuUe+-[]".char_list().map(key => "{key}")
 
 test "no keys break a screen of any size, and undo takes them all back" (
   choices: List<u8>,
@@ -50,11 +57,12 @@ test "u on the Inks screen undoes the change, and keeps a box that's under way" 
 }
 
 test "away from the Paint screen, a shape that's under way makes no difference, and is kept" (
+  tool: u8,
   choices: List<u8>,
 ) {
   screen: Screen = each(:inks, :stages)
   var plain = app_with(["0147"]), drawing = app_with(["0147"])
-  _ = press(edit drawing, each("n ll", "b ll", "o ll", "p ll"))
+  _ = press(edit drawing, "{["n", "b", "o", "p"][tool % 4]} ll")
   easel = drawing.easel
   (plain.screen, drawing.screen) = (screen, screen)
   staying = keys.filter(key => key != "\t" and key != sessions.shift_tab)
