@@ -516,7 +516,7 @@ test "g lifts the pen, and the stroke is one step of undo" with scenarios {
     press(program, start_a_stroke + "g", "Wrote 6 guides")
     expect holds(read_file("print/guides.html"), "Stage 6 of 6: Black")
     expect screen(program).contains("Space puts the pen down.")
-    program.type_text("u")
+    expect warns_after(program, "u")
     quit(program)
     expect saved_picture() == harbor.sketch()
   })
@@ -664,5 +664,51 @@ test "after x, every key but y closes the question, and does nothing else" with 
 
     expect saved_picture() == harbor.sketch() and read_file("print/guides.html") is none
     expect not program.terminal_output().contains("\x1b[?1049l")
+  })
+}
+
+const old_guides = "The guides are out of date. New ones may not fit a block that's partly cut."
+
+// Types the keys, and says whether the screen then warns of old guides.
+fn warns_after(program: HostProcess, keys: Str) -> Bool {
+  program.type_text(keys)
+  wait(300ms)
+  screen(program).contains(old_guides)
+}
+
+test "a change of order makes the guides old on every screen, until it's undone" with scenarios {
+  on_machine(() => {
+    program = open_print()
+    expect not warns_after(program, "") and not warns_after(program, "g\t")
+    expect warns_after(program, right + " ")
+    expect screen(program).contains("Order  Sun  Sky  Sea  Red  Navy")
+    for _ in 0..3 { expect warns_after(program, "\t") }
+
+    expect not warns_after(program, "u")
+  })
+}
+
+test "old guides are still old after reopening, and new ones are still new" with scenarios {
+  on_machine(() => {
+    first = open_print()
+    expect warns_after(first, "g\t\t+")
+    quit(first)
+
+    second = open_print()
+    expect warns_after(second, "") and not warns_after(second, "g" + right)
+    quit(second)
+    expect not warns_after(open_print(), "")
+  })
+}
+
+test "an ink that isn't used doesn't make the guides old, but a blank picture does" with scenarios {
+  on_machine(() => {
+    program = open_print()
+    expect not warns_after(program, "g\tjjjjj ")
+    expect screen(program).contains("Pine can't cover Sky.")
+    expect warns_after(program, "\t\txy") and screen(program).contains("The picture is blank.")
+    expect not warns_after(program, "u")
+    quit(program)
+    expect saved_picture() == harbor.sketch()
   })
 }
