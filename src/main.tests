@@ -10,6 +10,7 @@ import ./picture { Picture }
 import ./plan
 import ./sessions { cells_of, home }
 import ./sketches { sketch }
+import ./inks
 
 // Clears the picture, and paints one red square.
 const paint_a_square = "xy{home}5  "
@@ -710,5 +711,92 @@ test "an ink that isn't used doesn't make the guides old, but a blank picture do
     expect not warns_after(program, "u")
     quit(program)
     expect saved_picture() == harbor.sketch()
+  })
+}
+
+type Visit =
+  | paint
+  | paint_over
+  | move_pen
+  | start_box
+  | clear
+  | flip_cover(InkPair)
+  | recolor(inks.Ink)
+  | resize_block
+  | change_ridge
+  | undo
+  | redo
+  | write
+  | write_to_failing_disk(Syncs)
+  | reopen
+  | reopen_with(Stored)
+
+type InkPair = sky_over_sun | sun_over_sky | pine_over_sky
+type Stored = nothing | other_text | cut_short
+type Visits = List<Visit> where it.size <= 10
+
+// These end each visit on the Paint screen, with nothing under way.
+fn keys_for(visit: Visit) -> Text {
+  on_inks = "\t{"k".repeat(8)}{"h".repeat(8)}"
+  match visit {
+    :paint => "b9l  "
+    :paint_over => "b2  "
+    :clear => "xy"
+    :flip_cover(:sky_over_sun) => "{on_inks}l \t\t"
+    :flip_cover(:sun_over_sky) => "{on_inks}j \t\t"
+    :flip_cover(:pine_over_sky) => "{on_inks}jjjjj \t\t"
+    :recolor(ink) => "{on_inks}{"j".repeat(ink)}e\t\x15#808080\r\t\t"
+    :resize_block => "\t\t+\t"
+    :change_ridge => "\t\t[\t"
+    :move_pen => " "
+    :undo | :start_box => "u"
+    :redo => "U"
+    :write | :write_to_failing_disk(_) => "g"
+    :reopen | :reopen_with(_) => ""
+  }
+}
+
+// This goes by the two files alone.
+fn folder_has_old_guides() -> Bool {
+  design = design_file.decode(read_file("print/picture.json") else panic("nothing is saved"))
+  read_file("print/guides.html") is some(kept) and guides_for(design) != kept
+}
+
+test "the warning shows exactly when the folder's guides aren't the design's" (visits: Visits)
+    with scenarios {
+  set_time_limit(120s)
+  on_machine(() => {
+    var program = open_print()
+    for visit in [Visit.write] + visits {
+      var under_way: Bool? = none
+      match visit {
+        // A stroke counts before the pen is lifted, and a box that's dropped never does.
+        :move_pen => under_way = warns_after(program, "d5 j")
+        :start_box => under_way = warns_after(program, "b5 j")
+        :write_to_failing_disk(syncs) => set_disk_fault(:error_after(syncs), optional: true)
+        :reopen | :reopen_with(_) => {
+          quit(program)
+          kept = read_file("print/guides.html") else ""
+          if visit is :reopen_with(stored) {
+            match stored {
+              :nothing => io.remove("print/guides.html")
+              :other_text => write_file("print/guides.html", "their guides")
+              :cut_short => write_file("print/guides.html", kept.trim_suffix(">"))
+            }
+          }
+
+          program = open_print()
+        }
+        else => {}
+      }
+
+      program.type_text(keys_for(visit))
+      wait(300ms)
+      set_disk_fault(:ok)
+
+      // Any key takes an answer away.
+      warns = warns_after(program, "t")
+      expect warns == folder_has_old_guides() and (under_way else warns) == warns
+    }
   })
 }
