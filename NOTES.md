@@ -7,12 +7,11 @@
 - **What does "prints a carving guide" mean?** We write a page for each color, at the block's true
   size, in a file that any browser can send to a printer.
 - **How thin is too thin?** It depends on the linoleum and the hand, so the member sets it.
-- **Should the order be fixed once carving has begun?** It isn't. Where inks could go in several
-  orders, a stroke or a new measure can pick another, and new guides then don't fit a block that's
-  partly cut. Nothing warns of that. The member could lock the order instead.
 - **Is Ctrl-Z a request to stop?** For the pen, we assume so: it's lifted and the stroke is saved,
   since a suspended program may never be resumed. An unfinished shape waits.
-- **Should old guides be flagged?** Nothing says when guides.html no longer matches the picture.
+- **Does something that's under way make the guides old?** A stroke does, since `g` would paint it.
+  An unfinished shape doesn't, we assume. `g` writes nothing then, but the design hasn't changed, and
+  current guides are never called old.
 - **Should an ink's name have a limit?** It has none. The screens shorten long names, so two that
   begin alike differ only by digit and color. At 5 mm squares, we estimate that names of some 90
   letters would push a guide onto a second page.
@@ -25,7 +24,9 @@
 4. A carving guide is the exact mirror image of what its stage will print.
 5. After the last stage, the paper shows the picture that I painted.
 6. Every ridge that's too thin is marked, and nothing else is.
-7. My picture is never lost without my being told.
+7. What I paint is lost only when I drop it, undo it or agree to clear it, or else I'm told.
+8. Guides that don't match my design never pass for current ones, and current ones are never called
+   old.
 
 ## Other rules
 - A picture is 36 by 30 squares in up to nine inks, so that there's a key for each ink, and the
@@ -41,7 +42,8 @@
   what it covers. Every ink covers bare paper.
 - Inks that aren't in the picture get no stage, and are in nobody's way.
 - Where several orders work, the one with the fewest thin squares over all its stages wins, and then
-  the one that puts lighter inks first. So painting can change the order.
+  the one that puts lighter inks first. It's chosen afresh after each change, even once carving has
+  begun, and a new order makes the guides old.
 - An explanation names one shortest ring of inks. Once that's mended, another may show.
 - The form for an ink refuses a blank name, or one that another ink has.
 - The design is saved in picture.json a quarter of a second after a change, and however the program
@@ -63,4 +65,8 @@
 - If another program changes picture.json while the print is open, saving and `g` fail, and say so,
   until that file is moved away.
 - guides.html only changes when `g` writes it, so it stays as it was while the member paints on.
+- Every screen warns while guides.html differs from what `g` would write, or can't be read, or is
+  there though the picture is blank or can't be printed. The warning gives way to a failed save, a
+  question or a key's answer. The file is read at opening and after `g` tries to write it, so another
+  program's change isn't noticed until then.
 - Colors are sent even under NO_COLOR, since they are the picture.

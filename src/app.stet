@@ -4,6 +4,7 @@ import ./color { Color }
 import ./design { Design, Tin }
 import ./easel { Easel, Tool }
 import ./inks { Ink }
+import ./kept_guides { GuidesFile, KeptGuides }
 import ./shapes
 import ./work { Work }
 
@@ -21,6 +22,7 @@ pub data TinForm { ink: Ink, name: Text, hex: Text, problem: Text = "" }
 
 pub data App {
   work: Work,
+  guides: KeptGuides,
   screen: Screen = :paint,
   easel: Easel = Easel.new(),
   // Whether the painting screen marks the ridges that are too thin at any stage.
@@ -39,7 +41,20 @@ pub data App {
   save_problem: Text = "",
 }
 
-pub fn App.new(take design: Design) -> App { App { work: Work.new(design) } }
+pub fn App.new(take design: Design, take guides: GuidesFile = :missing) -> App {
+  work = Work.new(design)
+  App { guides: KeptGuides.new(guides, work), work }
+}
+
+// Compares the folder's guides with the design that g would draw, which has the pen's stroke in it.
+pub fn App.compare_guides(edit self) {
+  var design = copy @work.design
+  if @easel.is_pen_down() and @easel.draft() is some(stroke) {
+    design.edit_value((edit inked) => shapes.draw(edit inked.picture, stroke, @easel.paint))
+  }
+
+  @guides.compare_with(design, @work)
+}
 
 // Fixes a point at the cursor, and paints the shape if that finishes it.
 pub fn App.mark(edit self) {

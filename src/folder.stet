@@ -3,6 +3,7 @@ import io
 import ./design { Design }
 import ./design_file
 import ./guides
+import ./kept_guides { GuidesFile }
 import ./plan { Step }
 
 pub data Failure { message: LogLine }
@@ -53,6 +54,19 @@ pub fn save(folder: Path, design: Design) {
 }
 
 pub fn guides_path(folder: Path) -> Path { "{folder}/guides.html" }
+
+pub fn load_guides(folder: Path) -> GuidesFile {
+  claim if result is :missing { io.stat returned none }
+
+  path = guides_path(folder)
+  found = io.stat(path) catch _ { return :unreadable }
+  stat = found else return :missing
+
+  // Reading a named pipe could wait forever.
+  if stat.kind is not :file { return :unreadable }
+  page = io.read(path) catch _ { return :unreadable }
+  :page(Frozen.of(page))
+}
 
 // All the sheets are in one file, so that those of two different plans can't get mixed up.
 pub fn save_guides(folder: Path, design: Design, steps: [Step]) {

@@ -29,6 +29,11 @@ pub fn document(design: Design, steps: [Step]) -> Html {
     """
 }
 
+// A design's own guides always have its picture, as the paper after the last stage.
+pub fn has_picture(page: [u8], design: Design) -> Bool {
+  page.contains(paper_drawing(design, design.picture).text())
+}
+
 fn sheet(design: Design, steps: [Step], at: Size) -> Html {
   step = steps[at]
   thin_count = step.thin.count(true)

@@ -14,6 +14,7 @@ import ./design { Design }
 import ./design_file
 import ./folder { Failure }
 import ./harbor
+import ./kept_guides { KeptGuides }
 import ./view
 
 // Paints a picture, and plans how to print it from one block. The work is kept in FOLDER, and a new
@@ -31,7 +32,13 @@ claim before folder.save(_, _) inside State.save { State.check_folder returned _
 claim before folder.save_guides(_, _, _) inside write_guides { State.check_folder returned _ }
 
 // Nothing else touches a file.
-claim never uses files except [folder.reserve, folder.load, folder.save, folder.save_guides]
+claim never uses files except [
+  folder.reserve,
+  folder.load,
+  folder.save,
+  folder.load_guides,
+  folder.save_guides,
+]
 
 // How long the screen has to close after a signal such as SIGTERM.
 const time_to_stop = 5s
@@ -130,10 +137,18 @@ fn report_unfinished_shape(app: App) {
   if app.easel.is_drawing() { io.print_error("An unfinished shape was left out.") }
 }
 
+fn State.reload_guides(edit self, path: Path) {
+  @app.guides = KeptGuides.new(folder.load_guides(path), @app.work)
+}
+
 // Returns what to tell the member.
-fn write_guides(state: State, path: Path) -> Text {
+fn write_guides(edit state: State, path: Path) -> Text {
   // No guides are written while the screen shows a stroke or a shape that they'd leave out.
-  claim before folder.save_guides(_, _, _) { not state.app.easel.is_drawing() }
+  claim before folder.save_guides(_, _, _) { not (old state).app.easel.is_drawing() }
+
+  // A write that fails may have replaced the file all the same, so it's read back either way.
+  claim after folder.save_guides(_, _, _) returned _ { folder.load_guides called }
+  claim after folder.save_guides(_, _, _) failed { folder.load_guides called }
 
   if state.app.easel.is_drawing() { return app.finish_the_shape }
   work = state.app.work
@@ -143,11 +158,15 @@ fn write_guides(state: State, path: Path) -> Text {
     :printable(steps) => {
       {
         state.check_folder(path)
-        folder.save_guides(path, work.design.value, steps)
+        folder.save_guides(path, work.design.value, steps) catch e {
+          state.reload_guides(path)
+          fail e
+        }
       } catch e {
         return "No guides were written: {e}"
       }
 
+      state.reload_guides(path)
       "Wrote {steps.size.with_noun("guide", "guides")} to print from a browser: {folder.guides_path(path).display()}"
     }
   }
@@ -176,7 +195,7 @@ fn run_on_screen(edit state: State, path: Path) -> (ui.Ending, unix.SignalKind?)
         view.show(edit draft.app)
         if ui.is_pressed(:char('g')) {
           draft.app.lift_pen()
-          draft.app.notice = write_guides(draft, path)
+          draft.app.notice = write_guides(edit draft, path)
         }
       },
     )
@@ -205,7 +224,7 @@ fn run(path: Path) -> ui.Ending {
   _lock = folder.reserve(path)
   loaded = folder.load(path)
   saved = loaded.map(design => Frozen.of(design))
-  app = App.new(loaded else Design.new(harbor.sketch()))
+  app = App.new(loaded else Design.new(harbor.sketch()), folder.load_guides(path))
   var state = State { app, saved, own: if saved is some(design) { [design] } else { [] } }
 
   // The screen still gets these signals while it's open. After that, they'd cut the last save

@@ -714,6 +714,31 @@ test "an ink that isn't used doesn't make the guides old, but a blank picture do
   })
 }
 
+test "guides that can't be read are old, and the print still opens" with scenarios {
+  name = each("guides.html", "guides.html/inside")
+  on_machine(() => {
+    write_file("print/{name}", [0xff, 0xfe])
+    program = open_print()
+    expect warns_after(program, "")
+    quit(program)
+  })
+}
+
+// A write can fail at its last sync, when the new file has already replaced the old one.
+test "after a g that fails, the warning goes by the guides that are left" with scenarios {
+  (syncs, is_replaced) = each((0, false), (1, true))
+  on_machine(() => {
+    program = open_print()
+    expect warns_after(program, "g9  ")
+    wait(1s)
+    set_disk_fault(:error_after(syncs))
+    press(program, "g", "No guides were written")
+    set_disk_fault(:ok)
+    expect guide_count() == if is_replaced { 6 } else { 5 }
+    expect warns_after(program, right) != is_replaced and warns_after(program, "u") == is_replaced
+  })
+}
+
 type Visit =
   | paint
   | paint_over

@@ -12,6 +12,7 @@ const min_columns = 80
 const min_rows = 24
 
 const question = "Clear the whole picture? y clears it, any other key keeps it."
+const old_guides = "The guides are out of date. New ones may not fit a block that's partly cut."
 
 // The caller handles g, which needs the disk.
 pub fn show(edit app: App) {
@@ -23,6 +24,7 @@ pub fn show(edit app: App) {
   })
 
   if ui.is_pressed(:char('q')) { ui.quit() }
+  app.compare_guides()
   ui.with_size((columns, rows) => {
     // The other keys are off, so that nobody paints where they can't see.
     if columns < min_columns or rows < min_rows {
@@ -74,6 +76,10 @@ fn show_header(current: Screen) {
 // A failed save leaves half of the row for a notice, and more for the question.
 fn show_notice(app: App, columns: Size) {
   notice: Str = if app.asks_to_clear { question } else { app.notice }
+  if app.guides.are_old and notice.is_empty() and app.save_problem.is_empty() {
+    return ui.label(old_guides, style: widgets.alarm)
+  }
+
   shares = if app.asks_to_clear { 5 } else if notice.is_empty() { 1 } else { 2 }
   problem = tui.truncate(app.save_problem, columns / shares)
   gap = if problem.is_empty() { "" } else { "  " }

@@ -1,4 +1,6 @@
+import ./design { Design }
 import ./sessions { app_with, frame_after, press }
+import ./sketches { sketch }
 
 test "a window that's too small says so, and takes no paint" {
   var app = app_with([])
@@ -32,6 +34,28 @@ test "the whole question shows beside a failed save" {
   screen = press(edit app, "x")
   expect screen.contains("Not saved") and screen.contains(question)
   expect frame_after(edit app, "", (60, 10)).text().contains("Clear the whole picture? y clears")
+}
+
+fn app_with_old_guides() -> App { App.new(Design.new(sketch(["01"])), :unreadable) }
+
+test "the warning of old guides fits on every screen, with a form, a clash or no picture" {
+  var app = app_with_old_guides()
+  typed = each("", "\tj \t\t", "xy") + each("", "\t", "\te", "\t\t")
+  expect press(edit app, typed).lines()[23].trim() == old_guides
+}
+
+test "the warning of old guides gives way to a failed save, a question or an answer" {
+  var app = app_with_old_guides()
+  match each(0..3) {
+    0 => app.save_problem = "Not saved"
+    1 => app.asks_to_clear = true
+    else => app.notice = "No guides were written"
+  }
+
+  expect frame_after(edit app, "").text().lines()[23].trim()
+    == if app.asks_to_clear { question } else { app.save_problem + app.notice }
+  app.save_problem.clear()
+  expect press(edit app, "l").contains(old_guides)
 }
 
 const keys: List<Text> = [" ", " ", " ", "\r", "\t", "\t", "\x1b[Z", "\x1b\x1b"]

@@ -1,5 +1,5 @@
 #!/usr/bin/env python3
-"""Paints on the hardest design there is, and writes its guides.
+"""Paints on the hardest design there is, and writes its guides before and after.
 
 It has nine inks that may go in any order, so every set of them is weighed at every stroke.
 """
@@ -31,6 +31,12 @@ def wait_for(text):
 
 try:
     wait_for(b"quit")
+    os.write(ours, b"g")
+    wait_for(b"Wrote")
+    os.write(ours, b"0d ll")
+    wait_for(b"out of date")
+    os.write(ours, b"ub")
+
     start = time.monotonic()
     os.write(ours, b"H" * 7 + b"K" * 6 + b"0" + b"  l" * STROKES + b"g")
     wait_for(b"Wrote")
