@@ -279,6 +279,19 @@ test "a picture from elsewhere is reported until it's moved away" with scenarios
   })
 }
 
+test "a backup that's put back while the print is open isn't saved over" with scenarios {
+  on_machine(() => {
+    program = open_print()
+    wait(1s)
+    io.copy_file("print/picture.json", "backup.json")
+    program.type_text("9 lj ")
+    expect becomes_true(1s, () => saved_picture() != harbor.sketch())
+    io.copy_file("backup.json", "print/picture.json")
+    press(program, "L lj ", "Not saved: another program has changed picture.json")
+    expect saved_picture() == harbor.sketch()
+  })
+}
+
 test "a full disk is reported until there's room again" with scenarios {
   on_machine(() => {
     program = open_print()
