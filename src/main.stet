@@ -77,6 +77,11 @@ fn State.save(edit self, path: Path) {
 
   claim if fails { @saved is none }
 
+  // Once a design is saved, an earlier one in the file can only have come from another program.
+  claim if succeeds {
+    every found: Design { @may_replace(found) == (found == @app.work.design.value) }
+  }
+
   // A save that fails may have replaced the file all the same.
   @saved = none
   @check_folder(path)

@@ -378,7 +378,15 @@ test "whatever the disk does, the picture ends up saved or printed" (events: Eve
   })
 }
 
-type Meddling = paint | write_guides | pause | put_picture(Stray) | put_text | move_away
+type Meddling =
+  | paint
+  | write_guides
+  | pause
+  | put_picture(Stray)
+  | put_backup
+  | put_text
+  | move_away
+
 type Stray = Int where 5 <= it <= 8
 type Meddlings = List<Meddling> where it.size <= 10
 
@@ -389,6 +397,8 @@ test "what another program puts in the folder is kept, and so is the member's pi
   set_time_limit(120s)
   on_machine(() => {
     program = open_print()
+    wait(1s)
+    backup = read_file("print/picture.json") else panic("nothing is saved")
     program.type_text(paint_a_square)
     wait(1s)
     var row = "4", theirs: Text? = none
@@ -398,9 +408,14 @@ test "what another program puts in the folder is kept, and so is the member's pi
           program.type_text("l  ")
           row.add("4")
         }
-        :write_guides => program.type_text("g")
+        :write_guides => {
+          // Nothing is promised of a change that lands between a write's look and its rename.
+          program.type_text("g")
+          wait(30ms)
+        }
         :pause => wait(300ms)
         :put_picture(ink) => theirs = design_file.encode(Design.new(sketch(["{ink}"])))
+        :put_backup => theirs = backup
         :put_text => theirs = "shopping list"
         :move_away => {
           theirs = none
@@ -408,7 +423,7 @@ test "what another program puts in the folder is kept, and so is the member's pi
         }
       }
 
-      if event is :put_picture(_) | :put_text and theirs is some(text) {
+      if event is :put_picture(_) | :put_backup | :put_text and theirs is some(text) {
         write_file("print/picture.json", text)
         write_file("print/guides.html", "their guides")
       }
