@@ -1,24 +1,18 @@
 # Notes
 
 ## Open questions
-- **Does an ink have to cover every earlier ink, or only the one just before it?** Every earlier
-  one, we assume. The whole raised surface is inked each time, so all of them lie under it, and a
-  thin layer in between may not hide what's below.
-- **What does "prints a carving guide" mean?** We write a page for each color, at the block's true
-  size, in a file that any browser can send to a printer.
-- **How thin is too thin?** It depends on the linoleum and the hand, so the member sets it.
 - **Is Ctrl-Z a request to stop?** For the pen, we assume so: it's lifted and the stroke is saved,
   since a suspended program may never be resumed. An unfinished shape waits.
 - **Does something that's under way make the guides old?** A stroke does, since `g` would paint it.
   An unfinished shape doesn't, we assume. `g` writes nothing then, but the design hasn't changed, and
   current guides are never called old.
-- **Should an ink's name have a limit?** It has none. The screens shorten long names, so two that
-  begin alike differ only by digit and color. At 5 mm squares, we estimate that names of some 90
-  letters would push a guide onto a second page.
+- **Should choosing another tool say that it dropped an unfinished shape?** It doesn't. We take that
+  as the member dropping a preview.
 
 ## Rules that must always hold
 1. Anything carved away stays gone in every later stage.
-2. An ink is never scheduled over one it cannot cover.
+2. An ink is never scheduled over one it cannot cover. It must cover every earlier ink, and not
+   just the one before it.
 3. If the colors can be printed in some order, I get an order. If they can't, I'm told which inks
    are in each other's way.
 4. A carving guide is the exact mirror image of what its stage will print.
@@ -31,7 +25,9 @@
 ## Other rules
 - A picture is 36 by 30 squares in up to nine inks, so that there's a key for each ink, and the
   block and the paper fit side by side on a standard terminal.
-- A square is 2 to 5 mm on the block, 3 at first. The thinnest ridge is 1 to 8 mm, 4 at first.
+- A square is 2 to 5 mm on the block, 3 at first. The member sets the thinnest ridge, from 1 to 8 mm,
+  4 at first.
+- A guide is a page that a browser prints, one for each color, at the block's true size.
 - A raised square is too thin unless it's part of a solid square patch that's at least as wide as
   the thinnest ridge. So specks and sharp tips count. They're a warning, and never stop a guide.
 - On the screen, thin ridges are marked in pink. If an ink on the shelf looks like that pink, the
@@ -45,7 +41,7 @@
   the one that puts lighter inks first. It's chosen afresh after each change, even once carving has
   begun, and a new order makes the guides old.
 - An explanation names one shortest ring of inks. Once that's mended, another may show.
-- The form for an ink refuses a blank name, or one that another ink has.
+- The form for an ink refuses a blank name, or one that another ink has. Names have no limit.
 - The design is saved in picture.json a quarter of a second after a change, and however the program
   is told to stop. If the last save fails, the file's text is printed instead, and the exit code is 1.
 - Ctrl-C and other requests to stop are ignored during the last save, so only `kill -9` ends one
@@ -64,7 +60,7 @@
 - A damaged picture.json is reported and left alone. Only one window can have a print open.
 - If another program changes picture.json while the print is open, saving and `g` fail, and say so,
   until that file is moved away.
-- guides.html only changes when `g` writes it, so it stays as it was while the member paints on.
+- guides.html only changes when `g` writes it.
 - Every screen warns while guides.html differs from what `g` would write, or can't be read, or is
   there though the picture is blank or can't be printed. The warning gives way to a failed save, a
   question or a key's answer. The file is read at opening and after `g` tries to write it, so another
