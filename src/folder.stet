@@ -57,6 +57,7 @@ pub fn guides_path(folder: Path) -> Path { "{folder}/guides.html" }
 
 pub fn load_guides(folder: Path) -> GuidesFile {
   claim if result is :missing { io.stat returned none }
+  claim never uses files except [files.read]
 
   path = guides_path(folder)
   found = io.stat(path) catch _ { return :unreadable }
