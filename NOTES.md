@@ -1,26 +1,27 @@
 # Notes
 
 ## Open questions
-- **Is Ctrl-Z a request to stop?** For the pen, we assume so: it's lifted and the stroke is saved,
-  since a suspended program may never be resumed. An unfinished shape waits.
-- **Does something that's under way make the guides old?** A stroke does, since `g` would paint it.
-  An unfinished shape doesn't, we assume. `g` writes nothing then, but the design hasn't changed, and
-  current guides are never called old.
-- **Should choosing another tool say that it dropped an unfinished shape?** It doesn't. We take that
-  as the member dropping a preview.
+- **What about a stage that's cut, but not printed yet?** The record only knows stages that are both.
+  Until the next one is recorded, we assume that the block is as it was for the last done stage. So
+  a change made meanwhile may not fit the new cuts, though the warning says that new guides "will fit
+  the stages that are done".
 
 ## Rules that must always hold
 1. Anything carved away stays gone in every later stage.
 2. An ink is never scheduled over one it cannot cover. It must cover every earlier ink, and not
    just the one before it.
-3. If the colors can be printed in some order, I get an order. If they can't, I'm told which inks
-   are in each other's way.
+3. If the colors can be printed in some order that begins with the done stages, I get an order. If
+   they can't, I'm told which inks are in each other's way.
 4. A carving guide is the exact mirror image of what its stage will print.
 5. After the last stage, the paper shows the picture that I painted.
 6. Every ridge that's too thin is marked, and nothing else is.
 7. What I paint is lost only when I drop it, undo it or agree to clear it, or else I'm told.
 8. Guides that don't match my design never pass for current ones, and current ones are never called
    old.
+9. Until I take it back, a done stage never changes: not its place, its ink, its raised squares or
+   its size, whatever I press, and after reopening too.
+10. Every plan can be finished from the block that I've really cut, and ends with the picture that I
+    painted.
 
 ## Other rules
 - A picture is 36 by 30 squares in up to nine inks, so that there's a key for each ink, and the
@@ -36,28 +37,47 @@
   close to that gray.
 - In a new print, each ink covers just those that are lighter. Changing an ink's color doesn't change
   what it covers. Every ink covers bare paper.
-- Inks that aren't in the picture get no stage, and are in nobody's way.
-- Where several orders work, the one with the fewest thin squares over all its stages wins, and then
-  the one that puts lighter inks first. It's chosen afresh after each change, even once carving has
-  begun, and a new order makes the guides old.
+- Inks that aren't in the picture get no stage, and are in nobody's way, unless they're done. A done
+  ink keeps its stage when it's all painted over, and the next stage says that there's nothing to cut.
+- Done stages come first, as recorded. Where several orders work for the rest, the one with the fewest
+  thin squares over all its stages wins, and then the one that puts lighter inks first. That's chosen
+  afresh after each change, and a new order makes the guides old.
+- If a remaining ink can't cover a done one, there's no plan, and every screen names the earliest such
+  done ink, and the lowest-numbered ink that can't cover it. That comes before any ring.
 - An explanation names one shortest ring of inks. Once that's mended, another may show.
 - The form for an ink refuses a blank name, or one that another ink has. Names have no limit.
 - The design is saved in picture.json a quarter of a second after a change, and however the program
   is told to stop. If the last save fails, the file's text is printed instead, and the exit code is 1.
 - Ctrl-C and other requests to stop are ignored during the last save, so only `kill -9` ends one
   that hangs.
-- Choosing another tool, changing screen, `g` and any request to stop all lift the pen first, as
-  Space would. The stroke is one step of undo. Until the pen is lifted it isn't saved, and Esc or `u`
-  drops it.
+- Choosing another tool, changing screen, `g`, Ctrl-Z and any request to stop all lift the pen first,
+  as Space would. The stroke is one step of undo. Until the pen is lifted it isn't saved, and Esc or
+  `u` drops it.
 - An unfinished line, box, oval or polygon is a preview. While there's one, `g` writes nothing, and
-  says so. Stopping drops it, says so on standard error, and doesn't change the exit code.
-- On the Paint screen, Esc, `u` or another tool drops an unfinished shape. On the others the shape
-  waits and `u` undoes, and Esc only drops it straight after `g` has offered that.
+  says so. Stopping drops it, says so on standard error, and doesn't change the exit code. It waits
+  through Ctrl-Z.
+- On the Paint screen, Esc, `u` or another tool drops an unfinished shape, with no word. On the
+  others the shape waits and `u` undoes, and Esc only drops it straight after `g` has offered that.
 - `x` asks before it clears a picture that isn't blank. `y` clears it, and `u` brings it back. Ctrl-C
   and signals stop the program, and keep it. Any other key, even `q` or Ctrl-Z, only closes the
   question. A stroke or a shape that's under way isn't cleared.
-- The undo history isn't saved.
+- On Stages, `c` shows the first stage that isn't done and asks to record it, and `C` asks to take
+  back the last done one. They're answered as `x` is, and either `y` empties the undo and redo history.
+- `c` refuses if there's no plan, no stage is left or the guides are out of date, and gives the first
+  of those reasons. A folder with no guides doesn't stop it. `C` only needs a done stage.
+- Once any stage is done, bare paper is fixed, and so is each done ink but the last. Their squares
+  can't be painted over, and no other square can be given to them.
+- A tool paints and previews just the squares that it can. It then says how many others it would have
+  changed, counting each once. If stopping lifted the pen, that goes to standard error. If `g` did, it
+  takes the place of the last row of keys, above `g`'s own answer.
+- While any stage is done, `x`, a change of the block's size, and saying that a done ink can't cover
+  one that was done before it change nothing, and say why.
+- The order has a ✓ before each done stage. The guides don't, so recording never makes them old.
+- A print opens with Stages at the first stage that isn't done, or at the last if all are.
+- The undo history isn't saved. The done stages are, in picture.json, and older prints have none.
 - A damaged picture.json is reported and left alone. Only one window can have a print open.
+- A record that couldn't have happened is damage: an ink that's done twice, one that can't cover an
+  ink done before it, or a done stage with nothing raised.
 - If another program changes picture.json while the print is open, saving and `g` fail, and say so,
   until that file is moved away.
 - guides.html only changes when `g` writes it.
@@ -65,4 +85,6 @@
   there though the picture is blank or can't be printed. The warning gives way to a failed save, a
   question or a key's answer. The file is read at opening and after `g` tries to write it, so another
   program's change isn't noticed until then.
+- A stroke makes the guides old while its pen is down. An unfinished shape doesn't.
+- While any stage is done, the warning says that new guides will fit the stages that are done.
 - Colors are sent even under NO_COLOR, since they are the picture.
