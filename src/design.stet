@@ -2,12 +2,19 @@
 import ./color { Color, paper_color, rgb }
 import ./inks { Coverage, Ink, ink_count }
 import ./picture { Paint, Picture }
+import ./progress
 import ./ridges { Measures }
 
 pub data Tin { name: Text, color: Color }
 
-pub data Design { picture: Picture, shelf: List<Tin>, coverage: Coverage, measures: Measures }
-  where shelf.size == ink_count
+pub data Design {
+  picture: Picture,
+  shelf: List<Tin>,
+  coverage: Coverage,
+  measures: Measures,
+  // The inks of the stages that are cut and printed, from first to last.
+  done: List<Ink> = [],
+} where shelf.size == ink_count and progress.could_have_happened(done, picture, coverage)
 
 // These stay distinct on a terminal that has only 256 colors.
 const starting_shelf: List<Tin> = [

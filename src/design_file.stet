@@ -3,8 +3,9 @@ import json { Json }
 import ./color { Color }
 import ./design { Design, Tin }
 import ./grid { Grid, height, width }
-import ./inks { Coverage, ink_count }
-import ./picture { Paint }
+import ./inks { Coverage, Ink, ink_count }
+import ./picture { Paint, Picture }
+import ./progress
 import ./ridges { Measures, RidgeMm, SquareMm }
 
 type InkNumber = Int where 1 <= it <= ink_count
@@ -22,9 +23,20 @@ data SavedDesign {
   ridge_mm: RidgeMm,
   inks: List<SavedInk>,
   rows: List<SavedRow>,
+  done: List<InkNumber> = [],
 } where inks.size == ink_count and rows.size == height, "must have 9 inks and 30 rows"
 
-SavedDesign is Json { is_saved = true }
+// With nothing done, the file is one that older versions can still read.
+SavedDesign is Json {
+  is_saved = true
+  omits_defaults = true
+}
+
+pub data ImpossibleRecord {}
+
+pub ImpossibleRecord is Shown {
+  fn text(self) -> LogLine { "its done stages couldn't have been printed" }
+}
 
 pub fn encode(design: Design) -> Text {
   inks = List.filled_by(ink_count, top => {
@@ -39,7 +51,8 @@ pub fn encode(design: Design) -> Text {
   // allow(slow-guard): it's 36 bytes a row, and no file is written that can't be read back.
   rows = design.picture.rows.map(row => SavedRow(row.map(symbol_of).join("")))
   Measures { square_mm, ridge_mm } = design.measures
-  json.pretty(json.encode(SavedDesign { square_mm, ridge_mm, inks, rows })) + "\n"
+  done = design.done.map(ink => InkNumber(ink + 1))
+  json.pretty(json.encode(SavedDesign { square_mm, ridge_mm, inks, rows, done })) + "\n"
 }
 
 pub fn decode(contents: [u8]) -> Design {
@@ -49,14 +62,19 @@ pub fn decode(contents: [u8]) -> Design {
     for number in ink.covers { coverage.set(top, number - 1, true) }
   }
 
+  picture: Picture = Grid.filled_by((x, y) => paint_of(saved.rows[y].bytes[x]))
+  done = saved.done.map(number => Ink(number - 1))
+  if not progress.could_have_happened(done, picture, coverage) { fail ImpossibleRecord {} }
+
   Design {
-    picture: Grid.filled_by((x, y) => paint_of(saved.rows[y].bytes[x])),
+    picture,
     shelf: saved.inks.map(ink => Tin {
       name: ink.name,
       color: Color.from_hex(ink.color) else panic("a Hex is a color"),
     }),
     coverage,
     measures: Measures { square_mm: saved.square_mm, ridge_mm: saved.ridge_mm },
+    done,
   }
 }
 

@@ -1,4 +1,3 @@
-import ./inks { Ink }
 import ./sketches { Patch, coverage_without, patchwork, sketch }
 
 test "a design reads back as it was" (
@@ -47,4 +46,38 @@ test "a file that was saved earlier means what it did" {
   expect design.shelf[0] == Tin { name: "Mist", color: Color { red: 16, green: 32, blue: 48 } }
   expect design.coverage.can_cover(1, 0) and not design.coverage.can_cover(0, 1)
   expect design.measures == Measures { square_mm: 2, ridge_mm: 5 }
+  expect design.done.is_empty()
+}
+
+// A new design with these rows, whose file gives this as its done stages.
+fn decode_with_record(row: Str, record: Str) -> Design {
+  decode(encode(Design.new(sketch([row]))).replace(`"rows"`, "\"done\": {record}, \"rows\""))
+}
+
+test "the done stages read back, even those whose ink is all painted over" {
+  design = decode_with_record(each("014", "01", "04", "4"), "[1, 2]")
+  expect design.done == [0, 1] and decode(encode(design)) == design
+}
+
+test "with nothing done, the file has no record" {
+  expect not encode(Design.new(sketch(["014"]))).contains("done")
+}
+
+test "a record that couldn't have happened is refused" {
+  (row, record) = each(
+    // An ink is done twice.
+    ("014", "[1, 1]"),
+    ("014", "[1, 2, 1]"),
+    // Sky can't cover Sun, nor Sun Red.
+    ("014", "[2, 1]"),
+    ("0147", "[1, 5, 8, 2]"),
+    // The last done stage had nothing raised.
+    ("", "[1]"),
+    ("0", "[1, 2]"),
+  )
+  expect decode_with_record(row, record) fails ImpossibleRecord {}
+}
+
+test "a record that isn't a list of inks is refused" {
+  expect decode_with_record("014", each("[0]", "[10]", "2", `["Sky"]`)) fails json.Error { .. }
 }

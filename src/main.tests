@@ -459,6 +459,18 @@ test "a file that isn't a picture is left alone" with scenarios {
   })
 }
 
+test "a picture whose record couldn't have happened is damaged, and left alone" with scenarios {
+  on_machine(() => {
+    text =
+      design_file.encode(Design.new(harbor.sketch())).replace(`"rows"`, `"done": [2, 1], "rows"`)
+    write_file("print/picture.json", text)
+    outcome = run_command("print")
+    expect outcome.exit_code == 1
+    expect outcome.stderr.contains("picture.json is damaged: its done stages couldn't have been")
+    expect read_file("print/picture.json") == text
+  })
+}
+
 test "it says so if there's no terminal" with scenarios {
   on_machine(() => {
     outcome = run_command("print")
