@@ -84,6 +84,8 @@ test "a sheet shows what to keep, what to cut and what's thin, mirrored" {
 // The sheet's words have to agree with its drawing.
 fn expect_words(sheet: Sheet, block: Grid<Look>, previous_ink: Str?, ink: Str) {
   expect sheet.words.contains(match previous_ink {
+    some(_) if block.count(:hatched) == 0 =>
+      "There's nothing to cut. Print the block as it is in {ink}."
     some(name) => "Cut away what stays {name}, then print {ink}."
     none if block.count(:hatched) > 0 => "Cut away what stays bare paper, then print {ink}."
     none => "There's nothing to cut yet. Print the whole block in {ink}."
@@ -98,7 +100,7 @@ fn expect_words(sheet: Sheet, block: Grid<Look>, previous_ink: Str?, ink: Str) {
 fn expect_sheets_print_the_picture(design: Design) {
   sheets = sheets_for(design)
   steps = steps_for(design)
-  expect sheets.size == picture.inks_used(design.picture).size
+  expect sheets.size == Set.of(design.done + picture.inks_used(design.picture)).size
 
   var is_cut: Grid<Bool> = Grid.filled_by((_, _) => false)
   var paper = picture.blank(), printed = List<Ink>()
@@ -145,6 +147,10 @@ test "someone who follows only the sheets prints the picture" (
 
 test "the sheets print the harbor, and a picture with all nine inks" {
   expect_sheets_print_the_picture(Design.new(each(harbor.sketch(), sketch(["012345678", "8.7"]))))
+}
+
+test "done stages have their sheets, even one whose ink is all painted over" {
+  expect_sheets_print_the_picture(Design { ..Design.new(sketch(["0447", ".047"])), done: [0, 1] })
 }
 
 test "a single square to cut, or a single thin one, is told of" {

@@ -62,7 +62,9 @@ fn handle_keys(edit app: App) {
 
 fn show_table(app: App) {
   design = app.work.design.value
-  used = picture.inks_used(design.picture)
+
+  // A done ink is still in the way once it's all painted over.
+  used = design.done + picture.inks_used(design.picture)
   ui.column(() => {
     var headings: List<Run> = [plain(" ".repeat(3 + name_columns))]
     for below in 0..ink_count {

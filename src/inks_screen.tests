@@ -76,3 +76,12 @@ test "Space changes the highlighted pair, and no other" {
   expect app.work.design.coverage
     == coverage_without(if top == below { [] } else { [(top, below)] })
 }
+
+test "a done ink isn't dim, even when it's all painted over" {
+  var app = app_with(["4"], done: [1])
+  frame = frame_after(edit app, "\t")
+  for below in 0..3 {
+    (row, column) = place_in_table(frame.text(), 4, below)
+    expect cells_of(frame)[row][column].1.dim == (below != 1)
+  }
+}

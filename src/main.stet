@@ -158,7 +158,7 @@ fn write_guides(edit state: State, path: Path) -> Text {
   if state.app.easel.is_drawing() { return app.finish_the_shape }
   work = state.app.work
   match work.plan.value {
-    :impossible(_) => "No guides were written, because these colors can't be printed."
+    :impossible(_) | :blocked(_) => "No guides were written, because these colors can't be printed."
     :printable([]) => "No guides were written, because the picture is blank."
     :printable(steps) => {
       {

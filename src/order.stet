@@ -29,6 +29,20 @@ pub fn can_go_first(ink: Ink, waiting: [Ink], coverage: Coverage) -> Bool {
   waiting.all(other => other == ink or coverage.can_cover(other, ink))
 }
 
+// An ink that's waiting, and one that's already printed and that it can't cover.
+pub data Blockage { top: Ink, printed: Ink }
+
+// Finds the earliest printed ink that's in the way, and the lowest-numbered ink that it holds up.
+pub fn find_blockage(done: [Ink], waiting: [Ink], coverage: Coverage) -> Blockage? {
+  for printed in done {
+    if waiting.filter(top => not coverage.can_cover(top, printed)).min() is some(top) {
+      return Blockage { top, printed }
+    }
+  }
+
+  none
+}
+
 // Keeps as close to the order of `wanted` as the coverage allows.
 pub fn schedule(wanted: [Ink], coverage: Coverage) -> Schedule {
   claim if result is :order(order) { is_permutation(order, wanted) }

@@ -3,7 +3,7 @@ import ./design { Design }
 import ./gentlest
 import ./grid { Column, Grid, Row }
 import ./inks { Ink }
-import ./order
+import ./order { Blockage }
 import ./picture
 import ./ridges
 import ./stages { Stage }
@@ -13,19 +13,25 @@ pub data Step { stage: Stage, thin: Grid<Bool> }
 
 pub type Plan =
   | printable(List<Step>)
-  // None of these inks can go first.
+  // None of these inks can go next.
   | impossible(List<Ink>)
+  | blocked(Blockage)
+
+// The picture's inks that aren't done, in the shelf's order.
+fn inks_left(design: Design) -> List<Ink> {
+  picture.inks_used(design.picture).filter(ink => not design.done.has(ink))
+}
 
 // Where the coverage leaves a choice, fewer thin ridges are better, and then lighter inks first.
 fn wanted_order(design: Design) -> List<Ink> {
-  claim is_permutation(result, picture.inks_used(design.picture))
+  claim is_permutation(result, inks_left(design))
 
-  used = picture.inks_used(design.picture)
-  light_to_dark = used.sorted_by(ink => -design.color_of(ink).lightness())
+  left = inks_left(design)
+  light_to_dark = left.sorted_by(ink => -design.color_of(ink).lightness())
   proposed = gentlest.propose(light_to_dark, design) else return light_to_dark
 
   // Sorting by the proposal means that no mistake in it could drop an ink or repeat one.
-  used.sorted_by(ink => proposed.find(ink) else panic("a proposal has every ink"))
+  left.sorted_by(ink => proposed.find(ink) else panic("a proposal has every ink"))
 }
 
 pub fn make(design: Design) -> Plan {
@@ -61,9 +67,12 @@ pub fn make(design: Design) -> Plan {
     every i in 0..steps.size { stages.shows_its_cuts(steps.map(step => step.stage), i) }
   }
 
-  // Each ink in the picture gets one step, and no other ink gets any.
+  // Each ink that's done or in the picture gets one step, and no other ink gets any.
   claim if result is :printable(steps) {
-    is_permutation(steps.map(step => step.stage.ink), picture.inks_used(design.picture))
+    every ink: Ink {
+      steps.map(step => step.stage.ink).count_of(ink)
+        == if design.done.has(ink) or design.picture.rows.any(row => row.has(ink)) { 1 } else { 0 }
+    }
   }
 
   // No step gets ink on what's to stay bare paper.
@@ -97,10 +106,16 @@ pub fn make(design: Design) -> Plan {
       and every ink in stuck { design.picture.rows.any(row => row.has(ink)) }
   }
 
+  if order.find_blockage(design.done, inks_left(design), design.coverage) is some(blockage) {
+    return :blocked(blockage)
+  }
+
   span = design.measures.safe_span()
   match order.schedule(wanted_order(design), design.coverage) {
     :deadlock(stuck) => :impossible(stuck)
-    :order(inks) => {
+    :order(rest) => {
+      inks = design.done + rest
+
       // An ink needn't cover itself, because none is printed twice.
       prove every later in 0..inks.size {
         every earlier in 0..later { inks[earlier] != inks[later] }
@@ -116,9 +131,10 @@ pub fn make(design: Design) -> Plan {
   }
 }
 
-// If any order at all could print the picture's inks, there's a plan.
+// If any order that begins with the done stages could print the picture's inks, there's a plan.
 pub proof fn what_can_be_printed_is_planned(design: Design, inks: [Ink]) {
   require order.is_printable(inks, design.coverage)
+  require design.done.size <= inks.size and inks[..design.done.size] == design.done
   require every ink: Ink {
     if design.picture.rows.any(row => row.has(ink)) { inks.has(ink) }
   }
@@ -141,9 +157,12 @@ pub fn Plan.is_ever_thin(self, x: Column, y: Row) -> Bool {
 // What the member does at this step.
 pub fn instruction(design: Design, steps: [Step], at: Size) -> Text {
   ink = design.name_of(steps[at].stage.ink)
-  if at > 0 {
+  has_cuts = steps[at].stage.block.count(:just_cut) > 0
+  if at > 0 and has_cuts {
     "Cut away what stays {design.name_of(steps[at - 1].stage.ink)}, then print {ink}."
-  } else if steps[at].stage.block.count(:just_cut) > 0 {
+  } else if at > 0 {
+    "There's nothing to cut. Print the block as it is in {ink}."
+  } else if has_cuts {
     "Cut away what stays bare paper, then print {ink}."
   } else {
     "There's nothing to cut yet. Print the whole block in {ink}."

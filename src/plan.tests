@@ -1,4 +1,4 @@
-import ./sketches { coverage_without, sketch }
+import ./sketches { Patch, coverage_without, patchwork, sketch }
 
 fn inks_in(plan: Plan) -> List<Ink> {
   :printable(steps) = plan else panic("it can't be printed")
@@ -35,4 +35,59 @@ test "given a choice, it avoids thin ridges, and otherwise goes from light to da
 
   design.shelf[7].color = design.color_of(none)
   expect inks_in(make(design)) == [7, 0]
+}
+
+test "done stages come first, as recorded, even where another order would be gentler" {
+  var design = Design { ..Design.new(sketch(["0074", "0074"])), coverage: coverage_without([]) }
+  expect inks_in(make(design)) == [4, 7, 0]
+
+  design.done = [0]
+  expect inks_in(make(design)) == [0, 4, 7]
+
+  design.done = [7, 0]
+  expect inks_in(make(design)) == [7, 0, 4]
+}
+
+test "a done ink that's all painted over keeps its stage, and is still in the way" {
+  var design = Design { ..Design.new(sketch(["47"])), done: [1] }
+  :printable(steps) = make(design) else panic("it can't be printed")
+  expect steps.map(step => step.stage.ink) == [1, 4, 7]
+  expect instruction(design, steps, 1) == "There's nothing to cut. Print the block as it is in Red."
+
+  design.coverage.set(4, 1, false)
+  expect make(design) == :blocked(Blockage { top: 4, printed: 1 })
+}
+
+test "the earliest done ink is blamed, with the lowest ink that can't cover it, before any ring" {
+  design = Design {
+    ..Design.new(sketch(["876543210"])),
+    coverage: coverage_without([(0, 1), (1, 0), (2, 3), (7, 5), (6, 5), (5, 3)]),
+    done: [8, 5, 3],
+  }
+
+  expect make(design) == :blocked(Blockage { top: 6, printed: 5 })
+}
+
+test "a ring of the remaining inks leaves out those that are done" {
+  coverage = coverage_without([(1, 4), (4, 1), (0, 1)])
+  expect make(Design { ..Design.new(sketch(["014"])), coverage, done: [0] }) == :impossible([1, 4])
+}
+
+// So recording a stage never changes the guides.
+test "the plan stays the same as its stages are done" (
+  patches: List<Patch>,
+  refused: List<(Ink, Ink)>,
+  measures: ridges.Measures,
+) {
+  var design = Design {
+    ..Design.new(patchwork(patches.first_items(6))),
+    coverage: coverage_without(refused.first_items(6)),
+    measures,
+  }
+
+  :printable(steps) = make(design) else return
+  for step in steps {
+    design.done.push(step.stage.ink)
+    expect make(design) == :printable(steps)
+  }
 }

@@ -6,6 +6,7 @@ import ./color { Color, rgb }
 import ./design { Design }
 import ./grid { Column, Row }
 import ./inks { Ink }
+import ./order { Blockage }
 import ./plan { Step }
 import ./ridges { Measures, RidgeMm, SquareMm }
 import ./thin_mark
@@ -39,6 +40,7 @@ pub fn show(edit app: App) {
     :printable(steps) =>
       show_stage(app, steps, widgets.scale_to_fit(columns, rows - rows_below, grids: 2))
     :impossible(stuck) => show_clash(app.work.design.value, stuck)
+    :blocked(blockage) => show_blockage(app.work.design.value, blockage)
   })
 }
 
@@ -129,5 +131,15 @@ fn show_clash(design: Design, stuck: [Ink]) {
     ui.text(
       "So none of them can go first. Paint one of them out, or on the Inks screen, let one cover the next."
     )
+  })
+}
+
+fn show_blockage(design: Design, blockage: Blockage) {
+  ui.column(gap: 1, padding: (2, 1), () => {
+    widgets.blockage_line(design, blockage)
+    ui.text(
+      "Each ink is printed on top of all the inks before it, even where their shapes don't touch."
+    )
+    ui.text("Paint the first of those out, or on the Inks screen, let it cover the second.")
   })
 }

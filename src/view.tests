@@ -96,3 +96,31 @@ test "away from the Paint screen, a shape that's under way makes no difference, 
     expect drawing.work.design == plain.work.design and drawing.easel.draft() == easel.draft()
   }
 }
+
+test "the order has a tick before each done stage, on every screen" {
+  var app = app_with(["0147"], done: [0, 1])
+  expect press(edit app, each("", "\t", "\t\t"))
+    .replace("[", " ")
+    .replace("]", " ")
+    .contains("Order  ✓Sky  ✓Sun  Red  Navy")
+}
+
+test "the order fits with its ticks, however long the names" {
+  var app = app_with(["012345678"], done: [0, 1, 2, 3, 4, 5, 6, 7])
+  name = "y".repeat(each(1..30))
+  app.work.change((edit design) => design.shelf[0].name = name)
+  line = press(edit app, "").lines()[20]
+  expect line.count("✓") == 8 and (line.trim().ends_with("Black") or line.trim().ends_with("9"))
+}
+
+test "every screen names an ink that can't cover a done one, and shortens long names" {
+  var app = App { ..app_with(["0123"], done: [0, 1, 3]), screen: each(Screen.all) }
+  expect press(edit app, "").contains("Sand can't cover Sea, which is already printed.")
+
+  for ink in [2, 3] {
+    app.work.change((edit design) => design.shelf[ink].name.add("a".repeat(90)))
+  }
+
+  screen = press(edit app, "")
+  expect screen.contains("a… can't cover Seaa") and screen.contains("a…, which is already printed.")
+}

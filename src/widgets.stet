@@ -4,6 +4,7 @@ import extra/tui { Frame, Run, Style }
 import ./color { Color, rgb }
 import ./design { Design }
 import ./grid { Column, Row, height, width }
+import ./order { Blockage }
 import ./picture { Paint }
 import ./plan { Plan }
 import ./shapes { Point }
@@ -71,8 +72,21 @@ pub fn chip(design: Design, paint: Paint) -> Run {
   swatch(design.color_of(paint), " {key_of(paint)} ")
 }
 
-// One row that gives the order of the inks, with brackets around the `current` stage.
+// One row that names an ink, and the printed one that it can't cover.
+pub fn blockage_line(design: Design, blockage: Blockage) {
+  ui.with_size(height: :fixed(1), (columns, _) => {
+    (middle, ending) = (" can't cover ", ", which is already printed.")
+    room = max(columns - middle.size - ending.size, 0) / 2
+    top = tui.truncate(design.name_of(blockage.top), room)
+    printed = tui.truncate(design.name_of(blockage.printed), room)
+    ui.label("{top}{middle}{printed}{ending}", style: alarm)
+  })
+}
+
+// One row that gives the order of the inks, with a tick before each stage that's done, and brackets
+// around the `current` one.
 pub fn order_line(design: Design, plan: Plan, current: Size? = none) {
+  if plan is :blocked(blockage) { return blockage_line(design, blockage) }
   :printable(steps) = plan else return ui.label(
     "No order can print these colors. The Stages screen says why.",
     style: alarm,
@@ -82,11 +96,12 @@ pub fn order_line(design: Design, plan: Plan, current: Size? = none) {
   ui.with_size(height: :fixed(1), (columns, _) => {
     heading = "Order "
     names_fit = steps.sum(step => tui.display_width(design.name_of(step.stage.ink)) + 2)
-      <= columns - heading.size
+      <= columns - heading.size - design.done.size
     var runs: List<Run> = [plain(heading)]
     for at, step in steps {
       ink = step.stage.ink
-      name = if names_fit { "{design.name_of(ink)}" } else { "{key_of(ink)}" }
+      tick = if at < design.done.size { "✓" } else { "" }
+      name = if names_fit { "{tick}{design.name_of(ink)}" } else { "{tick}{key_of(ink)}" }
       runs.push(swatch(design.color_of(ink), if at == current { "[{name}]" } else { " {name} " }))
     }
 
