@@ -5,7 +5,6 @@ import ./design { Design, Tin }
 import ./easel { Easel, Tool }
 import ./inks { Ink }
 import ./kept_guides { GuidesFile, KeptGuides }
-import ./shapes
 import ./work { Work }
 
 pub const finish_the_shape =
@@ -37,6 +36,8 @@ pub data App {
   form: TinForm? = none,
   // The answer to the last key, if it needed one.
   notice: Text = "",
+  // How many squares the last key would have painted, but for the stages that are done.
+  skipped: Size = 0,
   // Why the latest changes aren't saved yet, if that has failed.
   save_problem: Text = "",
 }
@@ -50,7 +51,7 @@ pub fn App.new(take design: Design, take guides: GuidesFile = :missing) -> App {
 pub fn App.compare_guides(edit self) {
   var design = copy @work.design
   if @easel.is_pen_down() and @easel.draft() is some(stroke) {
-    design.edit_value((edit inked) => shapes.draw(edit inked.picture, stroke, @easel.paint))
+    design.edit_value((edit inked) => { _ = inked.draw(stroke, @easel.paint) })
   }
 
   @guides.compare_with(design, @work)
@@ -60,7 +61,14 @@ pub fn App.compare_guides(edit self) {
 pub fn App.mark(edit self) {
   shape = @easel.mark() else return
   paint = @easel.paint
-  @work.change((edit design) => shapes.draw(edit design.picture, shape, paint))
+  var skipped: Size = 0
+  @work.change((edit design) => skipped = design.draw(shape, paint))
+  @skipped = skipped
+}
+
+pub fn App.skipped_notice(self) -> Text? {
+  if @skipped == 0 { return none }
+  "{@skipped.with_noun("square", "squares")} can't change, because of the stages that are done."
 }
 
 pub fn App.lift_pen(edit self) {

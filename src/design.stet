@@ -4,6 +4,7 @@ import ./inks { Coverage, Ink, ink_count }
 import ./picture { Paint, Picture }
 import ./progress
 import ./ridges { Measures }
+import ./shapes { Point, Shape }
 
 pub data Tin { name: Text, color: Color }
 
@@ -47,4 +48,26 @@ pub fn Design.name_of(self, paint: Paint) -> Str {
 
 pub fn Design.color_of(self, paint: Paint) -> Color {
   if paint is some(ink) { @shelf[ink].color } else { paper_color }
+}
+
+pub fn Design.is_fixed(self, paint: Paint) -> Bool { progress.is_fixed(@done, paint) }
+
+pub fn Design.can_paint(self, point: Point, paint: Paint) -> Bool {
+  not @is_fixed(paint) and not @is_fixed(@picture.at(point.x, point.y))
+}
+
+// Paints the squares that it can, and returns how many others it would have changed.
+pub fn Design.draw(edit self, shape: Shape, paint: Paint) -> Size {
+  // A stroke may cross a square more than once.
+  var painted = copy @picture, skipped = Set<Point>()
+  for point in shapes.squares_of(shape, @picture) {
+    if @can_paint(point, paint) {
+      painted.set(point.x, point.y, paint)
+    } else if @picture.at(point.x, point.y) != paint {
+      skipped.add(point)
+    }
+  }
+
+  @picture = painted
+  skipped.size
 }

@@ -129,16 +129,19 @@ fn save_at_exit(edit state: State, path: Path) {
 
 // The save comes before the report, since standard error may block.
 fn wrap_up(edit state: State, path: Path) {
+  // The screen has told of any earlier stroke.
+  state.app.skipped = 0
   state.app.lift_pen()
   save_at_exit(edit state, path) catch e {
-    report_unfinished_shape(state.app)
+    report_unpainted(state.app)
     fail e
   }
 
-  report_unfinished_shape(state.app)
+  report_unpainted(state.app)
 }
 
-fn report_unfinished_shape(app: App) {
+fn report_unpainted(app: App) {
+  if app.skipped_notice() is some(notice) { io.print_error(notice) }
   if app.easel.is_drawing() { io.print_error("An unfinished shape was left out.") }
 }
 

@@ -865,3 +865,66 @@ test "the warning shows exactly when the folder's guides aren't the design's" (v
     }
   })
 }
+
+fn open_with_sky_and_sun_done() -> HostProcess {
+  design = Design { ..Design.new(harbor.sketch()), done: [0, 1] }
+  write_file("print/picture.json", design_file.encode(design))
+  open_print()
+}
+
+// This leaves the pen down, in Sun, over two squares of Red, four of Sky and two of Sun.
+const stroke_over_sky = "H2d Lll"
+const four_skipped = "4 squares can't change, because of the stages that are done."
+
+fn harbor_with_more_sun() -> Picture {
+  var painted = harbor.sketch()
+  for x in [13, 14] { painted.set(x, 15, 1) }
+  painted
+}
+
+fn said_at_exit(program: HostProcess) -> Text {
+  program.terminal_output().cut_text("\x1b[?1049l").1 else panic("the screen is still open")
+}
+
+test "when stopping lifts the pen, the squares that it skipped are told of at the end"
+    with scenarios {
+  ((stop, exit_code), is_lifted) = (each(stops), each(false, true))
+  on_machine(() => {
+    program = open_with_sky_and_sun_done()
+    press(program, stroke_over_sky, "21,16 on")
+    if is_lifted { press(program, " ", four_skipped) }
+    stop.send_to(program)
+    expect program.wait_for_exit(10s) == exit_code and saved_picture() == harbor_with_more_sun()
+    expect said_at_exit(program).contains(four_skipped) != is_lifted
+  })
+}
+
+test "when g lifts the pen, both of their answers show" with scenarios {
+  columns = each(80, 70)
+  on_machine(() => {
+    program = open_with_sky_and_sun_done()
+    press(program, stroke_over_sky, "21,16 on")
+    program.resize(columns, 24)
+    press(program, "g", "Wrote 5 guides to print from a browser: print/guides.html")
+    expect screen(program).contains(four_skipped)
+  })
+}
+
+test "when Ctrl-Z lifts the pen, the squares that it skipped are told of afterward" with scenarios {
+  on_machine(() => {
+    program = open_with_sky_and_sun_done()
+    program.type_text(stroke_over_sky + "\x1a")
+    wait(1s)
+    expect saved_picture() == harbor_with_more_sun()
+    program.signal(:cont)
+    press(program, "", four_skipped)
+  })
+}
+
+test "a stroke that can't change anything doesn't make the guides old" with scenarios {
+  on_machine(() => {
+    program = open_with_sky_and_sun_done()
+    press(program, "g", "Wrote 5 guides")
+    expect not warns_after(program, "9d hh") and warns_after(program, "lll")
+  })
+}

@@ -3,6 +3,7 @@ import extra/term_ui as ui
 import extra/tui { Run, Style }
 import ./app { App }
 import ./color { rgb }
+import ./design { Design }
 import ./easel { Tool }
 import ./grid { Grid }
 import ./inks { ink_count }
@@ -15,6 +16,9 @@ const cursor_color = rgb(0x39ff14)
 const leap = 5
 const sidebar_columns = 30
 const rows_below = 4
+
+// What's left of the narrowest sidebar after its gap, a pointer and a key.
+const sidebar_name_columns = sidebar_columns - 8
 
 const paints: List<Paint> = List.filled_by(ink_count, ink => some(ink)) + [none]
 
@@ -63,11 +67,16 @@ fn handle_keys(edit app: App) {
 fn show_picture(app: App, scale: Size) {
   design = app.work.design.value
   var draft = Set<Point>()
-  if app.easel.draft() is some(shape) { draft.extend(shapes.squares_of(shape, design.picture)) }
+  if app.easel.draft() is some(shape) {
+    squares = shapes.squares_of(shape, design.picture)
+    draft.extend(squares.filter(point => design.can_paint(point, app.easel.paint)))
+  }
 
   thin_color = thin_mark.color_for(design)
   cursor = app.easel.cursor
-  title = "{cursor.x + 1},{cursor.y + 1} on {design.name_of(design.picture.at(cursor.x, cursor.y))}"
+  place = "{cursor.x + 1},{cursor.y + 1} on "
+  room = widgets.title_columns(scale) - place.size
+  title = place + label_for(design, design.picture.at(cursor.x, cursor.y), room)
   widgets.squares(title, scale, cursor, (x, y) => {
     point = Point { x, y }
     if point == cursor { return cursor_color }
@@ -75,6 +84,14 @@ fn show_picture(app: App, scale: Size) {
     if app.marks_thin and app.work.plan.value.is_ever_thin(x, y) { return thin_color }
     design.color_of(design.picture.at(x, y))
   })
+}
+
+// A paint's name, and whether it's fixed. A long name gives way, so that the rest fits in
+// `columns`.
+fn label_for(design: Design, paint: Paint, columns: Int) -> Text {
+  if not design.is_fixed(paint) { return design.name_of(paint) }
+  ending = " (fixed)"
+  tui.truncate(design.name_of(paint), columns - ending.size) + ending
 }
 
 fn show_thin_count(app: App) {
@@ -88,7 +105,8 @@ fn show_thin_count(app: App) {
 fn show_sidebar(app: App) {
   design = app.work.design.value
   for paint in paints {
-    choice(widgets.chip(design, paint), design.name_of(paint), paint == app.easel.paint)
+    label = label_for(design, paint, sidebar_name_columns)
+    choice(widgets.chip(design, paint), label, paint == app.easel.paint)
   }
 
   ui.label("")

@@ -1,7 +1,9 @@
 import ./color { Color }
-import ./design { Design }
+import ./harbor
 import ./ridges { Measures }
-import ./sessions { app_with, frame_after, grids_on, home, legend_color, press, window_sizes }
+import ./sessions {
+  app_with, frame_after, grids_on, harbor_with, home, legend_color, press, window_sizes,
+}
 import ./sketches { Patch, patchwork, sketch }
 
 fn painted_by(keys: Str) -> picture.Picture {
@@ -136,4 +138,78 @@ test "an unfinished shape is shown as it will be painted" {
   expect app.easel.cursor == Point { x: 3, y: 1 }
   expect drafted == unmarked(app, sketch(["0444", ".444"]))
   expect shown_after(edit app, " ") == drafted
+}
+
+const because = "can't change, because of the stages that are done."
+
+test "a box paints the squares that it can, as one step of undo" {
+  var app = harbor_with([0, 1])
+  :printable(before) = copy app.work.plan.value else panic("it can't be printed")
+  screen = press(edit app, "9 llj ")
+  expect screen.contains("1 square {because}") and screen.contains("Navy  Black")
+
+  var painted = harbor.sketch()
+  for (x, y) in [(19, 15), (20, 15), (18, 16), (19, 16), (20, 16)] { painted.set(x, y, 8) }
+  expect app.work.design.picture == painted and painted.at(18, 15) == 0
+  :printable(after) = copy app.work.plan.value else panic("it can't be printed")
+  expect after[..2] == before[..2]
+
+  expect not press(edit app, "u").contains(because) and app.work.design.picture == harbor.sketch()
+}
+
+test "a line or a stroke only counts the squares that it would have changed, once each" {
+  (paint, skipped, changed) = each(("0", 8, 0), ("1", 4, 0), ("2", 4, 2))
+  var app = harbor_with([0, 1])
+  screen = press(edit app, "H" + paint + each("n Lll ", "d Lll ", "d LllHhh ", "p Lll  "))
+  expect screen.contains("{skipped} squares {because}")
+
+  var painted = harbor.sketch()
+  for x in 13..13 + changed { painted.set(x, 15, 1) }
+  expect app.work.design.picture == painted
+}
+
+test "every tool previews and paints just the squares that are still raised" {
+  (keys, skipped) = each(("b llj", 3), ("o llj", 3), ("p ll j hh ", 3), ("d lljhh", 3))
+  var app = app_with(["014", ".07"], done: [0, 1])
+  painted = sketch(["088", ".08"])
+  expect shown_after(edit app, home + "9" + keys) == unmarked(app, painted)
+  expect press(edit app, " ").contains("{skipped} squares {because}")
+  expect app.work.design.picture == painted
+}
+
+test "a fill of a fixed patch, or in a fixed ink, changes nothing" {
+  (keys, notice) = each(("9", "2 squares"), ("1ll", "1 square"), ("0ll", "1 square"))
+  var app = app_with(["001"], done: [0, 1])
+  expect press(edit app, "{home}f{keys} ").contains("{notice} {because}")
+  expect app.work.design.picture == sketch(["001"])
+}
+
+test "a shape that skips nothing says nothing" {
+  var app = app_with(["001"], done: [0, 1])
+  expect not press(edit app, home + each("1 l ", "ll9  ", "j0f ")).contains(because)
+}
+
+test "what a stroke skipped is told when another tool or screen lifts the pen" {
+  var app = app_with(["01"], done: [0, 1])
+  expect press(edit app, "{home}9d l" + each("b", "\t", sessions.shift_tab))
+    .contains("1 square {because}")
+}
+
+test "it shows which inks are fixed, and whether the cursor's square is" {
+  (done, fixed): (List<inks.Ink>, List<Str>) =
+    each(([], []), ([0], ["Paper"]), ([0, 1, 4], ["Sky", "Sun", "Paper"]))
+  var app = app_with(["014."], done)
+  for x, name in ["Sky", "Sun", "Red", "Paper"] {
+    screen = press(edit app, home + "l".repeat(x))
+    expect screen.contains("{x + 1},1 on {name} (fixed)") == fixed.has(name)
+    expect screen.contains("  {name} (fixed)") == fixed.has(name)
+    expect screen.count("(fixed)") == fixed.size + if fixed.has(name) { 1 } else { 0 }
+  }
+}
+
+test "a long name doesn't hide that its ink is fixed" {
+  var app = app_with(["01"], done: [0, 1])
+  app.work.change((edit design) => design.shelf[0].name = "青".repeat(60))
+  size = each((80, 24), (104, 40), (221, 55))
+  expect frame_after(edit app, home, size).text().count("… (fixed)") == 2
 }

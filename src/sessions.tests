@@ -5,6 +5,7 @@ import ./app { App }
 import ./color { Color }
 import ./design { Design }
 import ./grid { Grid }
+import ./harbor
 import ./inks { Ink }
 import ./sketches { sketch }
 import ./view
@@ -17,6 +18,8 @@ pub const shift_tab = "\x1b[Z"
 pub fn app_with(rows: [Str], done: [Ink] = []) -> App {
   App.new(Design { ..Design.new(sketch(rows)), done })
 }
+
+pub fn harbor_with(done: [Ink]) -> App { App.new(Design { ..Design.new(harbor.sketch()), done }) }
 
 pub fn frame_after(edit app: App, keys: Str, size: (Int, Int) = (80, 24)) -> Frame {
   var session = ui.Session.new(size)

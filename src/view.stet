@@ -20,6 +20,9 @@ pub fn show(edit app: App) {
     // That notice offers Esc on every screen.
     if app.notice == finish_the_shape and event is :key(:escape, :plain) { app.easel.cancel() }
     app.notice.clear()
+
+    // The caller has already lifted the pen for Ctrl-Z.
+    if event is not :key(:char('z'), :ctrl) { app.skipped = 0 }
     app.asks_to_clear and take_answer(edit app, event)
   })
 
@@ -29,6 +32,7 @@ pub fn show(edit app: App) {
     // The other keys are off, so that nobody paints where they can't see.
     if columns < min_columns or rows < min_rows {
       ui.text("Make this window at least {min_columns} by {min_rows}, or press q to quit.")
+      if crowded_out(app) is some(notice) { ui.label(notice, style: widgets.strong) }
       return show_notice(app, columns)
     }
 
@@ -39,13 +43,12 @@ pub fn show(edit app: App) {
       :stages => stages_screen.show(edit app)
     })
 
-    widgets.key_line([
-      ("Tab", "next screen"),
-      ("u", "undo"),
-      ("U", "redo"),
-      ("g", "write the guides"),
-      ("q", "quit"),
-    ])
+    if crowded_out(app) is some(notice) {
+      ui.label(notice, style: widgets.strong)
+    } else {
+      show_keys()
+    }
+
     show_notice(app, columns)
     handle_keys(edit app)
   })
@@ -73,9 +76,31 @@ fn show_header(current: Screen) {
   )
 }
 
+fn show_keys() {
+  widgets.key_line([
+    ("Tab", "next screen"),
+    ("u", "undo"),
+    ("U", "redo"),
+    ("g", "write the guides"),
+    ("q", "quit"),
+  ])
+}
+
+// When g lifts the pen there may be two answers, and the last row only has room for g's.
+fn crowded_out(app: App) -> Text? {
+  if app.notice.is_empty() { none } else { app.skipped_notice() }
+}
+
 // A failed save leaves half of the row for a notice, and more for the question.
 fn show_notice(app: App, columns: Size) {
-  notice: Str = if app.asks_to_clear { question } else { app.notice }
+  notice: Text = if app.asks_to_clear {
+    question
+  } else if app.notice.is_empty() {
+    app.skipped_notice() else ""
+  } else {
+    app.notice
+  }
+
   if app.guides.are_old and notice.is_empty() and app.save_problem.is_empty() {
     return ui.label(old_guides, style: widgets.alarm)
   }

@@ -20,12 +20,15 @@ pub fn scale_to_fit(columns: Int, rows: Int, grids: Int = 1) -> Size {
   max(min((columns / grids - 2) / width, (rows - 2) / (height / 2)), 1)
 }
 
+// How much of a title fits on a grid's frame.
+pub fn title_columns(scale: Size) -> Size { width * scale - 4 }
+
 // Draws a grid in a frame, with each square `scale` columns wide. A character shows two colors, one
 // above the other. Ticks on the frame point at the `cursor`.
 pub fn squares(title: Str, scale: Size, cursor: Point? = none, color_at: fn(Column, Row) -> Color) {
   (columns, rows) = (width * scale, height * scale / 2)
   ui.canvas(width: :fixed(columns + 2), height: :fixed(rows + 2), (edit frame) => {
-    draw_border(edit frame, title, columns, rows)
+    draw_border(edit frame, tui.truncate(title, title_columns(scale)), columns, rows)
     for row in 0..rows {
       for column in 0..columns {
         upper = on_terminal(color_at(column / scale, 2 * row / scale))
@@ -47,7 +50,7 @@ fn draw_border(edit frame: Frame, title: Str, columns: Size, rows: Size) {
   frame.put(0, 0, "┌{"─".repeat(columns)}┐", muted)
   for row in 1..=rows { frame.put(0, row, "│{" ".repeat(columns)}│", muted) }
   frame.put(0, rows + 1, "└{"─".repeat(columns)}┘", muted)
-  frame.put(2, 0, " {tui.truncate(title, columns - 4)} ", strong)
+  frame.put(2, 0, " {title} ", strong)
 }
 
 pub fn plain(text: Str) -> Run { Run { text } }
