@@ -5,6 +5,7 @@ import ./design { Design, Tin }
 import ./easel { Easel, Tool }
 import ./inks { Ink }
 import ./kept_guides { GuidesFile, KeptGuides }
+import ./picture
 import ./work { Work }
 
 pub const finish_the_shape =
@@ -75,6 +76,14 @@ pub fn App.lift_pen(edit self) {
   claim not @easel.is_pen_down()
 
   if @easel.is_pen_down() { @mark() }
+}
+
+pub fn App.ask_to_clear(edit self) {
+  if @work.design.done.is_empty() {
+    @asks_to_clear = @work.design.picture != picture.blank()
+  } else {
+    @notice = "The picture can't be cleared, because of the stages that are done."
+  }
 }
 
 pub fn App.pick_tool(edit self, tool: Tool) {

@@ -6,6 +6,7 @@ import ./color { Color }
 import ./design { Design }
 import ./inks { Ink, ink_count }
 import ./picture
+import ./progress
 import ./widgets { chip, muted, plain }
 
 const name_columns = 16
@@ -49,9 +50,13 @@ fn handle_keys(edit app: App) {
 
   (top, below) = (app.top, app.below)
   if top != below and (ui.is_pressed(:char(' ')) or ui.is_pressed(:enter)) {
-    app.work.change(
-      (edit design) => design.coverage.set(top, below, not design.coverage.can_cover(top, below))
-    )
+    if progress.was_printed_over(app.work.design.done, top, below) {
+      app.notice = "That can't change, because both stages are done, and one ink covered the other."
+    } else {
+      app.work.change(
+        (edit design) => design.coverage.set(top, below, not design.coverage.can_cover(top, below))
+      )
+    }
   }
 
   if ui.is_pressed(:char('e')) {

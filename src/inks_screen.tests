@@ -85,3 +85,25 @@ test "a done ink isn't dim, even when it's all painted over" {
     expect cells_of(frame)[row][column].1.dim == (below != 1)
   }
 }
+
+test "a done ink has to go on covering those done before it, and every other pair is free" {
+  (top, below): (Ink, Ink) = (each(0..5), each(0..5))
+  design = Design {
+    ..Design.new(sketch(["0134"])),
+    coverage: coverage_without([]),
+    done: [3, 0, 1],
+  }
+
+  var app = App.new(design)
+  screen = press(edit app, "\t{"j".repeat(top)}{"l".repeat(below)} ")
+  is_refused = (top, below) is (0, 3) | (1, 3) | (1, 0)
+  expect screen.contains("because both stages are done, and one ink covered the other.")
+    == is_refused
+  expect app.work.design.coverage
+    == coverage_without(if is_refused or top == below { [] } else { [(top, below)] })
+}
+
+test "a done ink can be renamed and recolored, and keeps its place" {
+  var app = app_with(["014"], done: [0, 1])
+  expect press(edit app, "\tje{erase}Gold\t{erase}#ffffff\r").contains("Order  ✓Sky  ✓Gold  Red")
+}

@@ -57,10 +57,7 @@ fn handle_keys(edit app: App) {
 
   if ui.is_pressed(:char('t')) { app.marks_thin = not app.marks_thin }
   if ui.is_pressed(:escape) { app.easel.cancel() }
-  if ui.is_pressed(:char('x')) {
-    app.asks_to_clear = app.work.design.picture != picture.blank()
-  }
-
+  if ui.is_pressed(:char('x')) { app.ask_to_clear() }
   if ui.is_pressed(:char(' ')) or ui.is_pressed(:enter) { app.mark() }
 }
 

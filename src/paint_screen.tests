@@ -41,6 +41,14 @@ test "on a blank picture, x asks nothing" {
   expect painted_by("x  ") == sketch(["0"])
 }
 
+test "while a stage is done, x asks nothing, clears nothing and says why" {
+  var app = harbor_with([0])
+  expect press(edit app, "x").lines()[23].trim()
+    == "The picture can't be cleared, because of the stages that are done."
+  _ = press(edit app, "y")
+  expect app.work.design.picture == harbor.sketch()
+}
+
 test "it says what's under the cursor, and what to do next" {
   var app = app_with([".3"])
   screen = press(edit app, home + "l ")

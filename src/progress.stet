@@ -10,6 +10,10 @@ pub fn is_fixed(done: [Ink], paint: Paint) -> Bool {
   done[..done.size - 1].has(ink)
 }
 
+pub fn was_printed_over(done: [Ink], top: Ink, below: Ink) -> Bool {
+  done.find(top) is some(at) and done[..at].has(below)
+}
+
 // Each ink was printed once, over inks that it can cover, and from a block with something raised.
 pub fn could_have_happened(done: [Ink], picture: Picture, coverage: Coverage) -> Bool {
   is_in_order = every later in 0..done.size {

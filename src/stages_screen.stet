@@ -48,7 +48,10 @@ pub fn show(edit app: App) {
 fn adjust_measures(edit app: App) {
   Measures { square_mm, ridge_mm } = app.work.design.measures
   for (key, by) in [(Char('-'), -1), ('+', 1), ('=', 1)] {
-    if ui.is_pressed(:char(key)) and SquareMm.of(square_mm + by) is some(mm) {
+    if not ui.is_pressed(:char(key)) { continue }
+    if not app.work.design.done.is_empty() {
+      app.notice = "The block's size can't change, because of the stages that are done."
+    } else if SquareMm.of(square_mm + by) is some(mm) {
       app.work.change((edit design) => design.measures.square_mm = mm)
     }
   }

@@ -86,6 +86,15 @@ test "the measures stop at their limits" {
   expect app.work.design.measures == Measures { square_mm: 2, ridge_mm: 1 }
 }
 
+test "while a stage is done, the block keeps its size, but the thinnest ridge is free" {
+  var app = app_with(["01"], done: [0])
+  screen = press(edit app, shift_tab + each("+", "=", "-"))
+  expect screen.contains("The block's size can't change, because of the stages that are done.")
+  expect screen.contains("block: 108 × 90 mm")
+  expect press(edit app, "]").contains("thinnest ridge: 5 mm")
+  expect app.work.design.measures == Measures { square_mm: 3, ridge_mm: 5 }
+}
+
 // A character is blank where its two squares are the same color, and what's cut away is checkered.
 test "the screen draws the block mirrored, and the paper as it was painted" {
   var app = app_with(["00", "00", "0"])
