@@ -20,6 +20,8 @@ pub table Screen | title: Str {
 // An ink that's being edited, as it's typed.
 pub data TinForm { ink: Ink, name: Text, hex: Text, problem: Text = "" }
 
+pub type Question = clear | record(Ink) | take_back(Ink)
+
 pub data App {
   work: Work,
   guides: KeptGuides,
@@ -27,9 +29,9 @@ pub data App {
   easel: Easel = Easel.new(),
   // Whether the painting screen marks the ridges that are too thin at any stage.
   marks_thin: Bool = false,
-  // Whether x has asked to clear the picture, so that the next key is the answer.
-  asks_to_clear: Bool = false,
-  // The stage that the stages screen shows.
+  // What the next key answers.
+  question: Question? = none,
+  // The stage that the stages screen shows, or the last if the plan has fewer.
   stage: Size = 0,
   // The pair that's selected on the inks screen.
   top: Ink = 0,
@@ -45,7 +47,7 @@ pub data App {
 
 pub fn App.new(take design: Design, take guides: GuidesFile = :missing) -> App {
   work = Work.new(design)
-  App { guides: KeptGuides.new(guides, work), work }
+  App { guides: KeptGuides.new(guides, work), stage: work.design.done.size, work }
 }
 
 // Compares the folder's guides with the design that g would draw, which has the pen's stroke in it.
@@ -79,10 +81,37 @@ pub fn App.lift_pen(edit self) {
 }
 
 pub fn App.ask_to_clear(edit self) {
-  if @work.design.done.is_empty() {
-    @asks_to_clear = @work.design.picture != picture.blank()
-  } else {
+  if not @work.design.done.is_empty() {
     @notice = "The picture can't be cleared, because of the stages that are done."
+  } else if @work.design.picture != picture.blank() {
+    @question = :clear
+  }
+}
+
+pub fn App.ask_to_record(edit self) {
+  if @work.plan.value is not :printable(_) {
+    @notice = "Nothing can be recorded, because there's no plan for these colors."
+    return
+  }
+
+  ink = @work.next_ink() else {
+    @notice = "Nothing can be recorded, because no stage is left."
+    return
+  }
+
+  if @guides.are_old {
+    @notice = "Can't record it: the guides are out of date, and you may have cut from them."
+    return
+  }
+
+  (@stage, @question) = (@work.design.done.size, :record(ink))
+}
+
+pub fn App.ask_to_take_back(edit self) {
+  if @work.design.done.last() is some(ink) {
+    @question = :take_back(ink)
+  } else {
+    @notice = "There's nothing to take back, because no stage is done."
   }
 }
 

@@ -99,7 +99,7 @@ fn autosave(edit state: State, path: Path) {
     false
   })
 
-  if is_suspending and not state.app.asks_to_clear { state.app.lift_pen() }
+  if is_suspending and state.app.question is none { state.app.lift_pen() }
   if not state.has_changes() { return state.app.save_problem.clear() }
   if ui.every("save", save_interval) or is_suspending {
     state.save(path) catch e { state.app.save_problem = "Not saved: {e}" }

@@ -48,9 +48,11 @@ fn quit(program: HostProcess) {
   expect program.wait_for_exit(1s) == 0
 }
 
-fn saved_picture() -> Picture {
-  design_file.decode(read_file("print/picture.json") else panic("nothing is saved")).picture
+fn saved_design() -> Design {
+  design_file.decode(read_file("print/picture.json") else panic("nothing is saved"))
 }
+
+fn saved_picture() -> Picture { saved_design().picture }
 
 test "a new print starts with the harbor, and carries on where it was left" with scenarios {
   on_machine(() => {
@@ -710,11 +712,17 @@ test "after x, every key but y closes the question, and does nothing else" with 
 
 const old_guides = "The guides are out of date. New ones may not fit a block that's partly cut."
 
+const old_guides_once_begun =
+  "The guides are out of date. New ones will fit the stages that are done."
+
 // Types the keys, and says whether the screen then warns of old guides.
 fn warns_after(program: HostProcess, keys: Str) -> Bool {
   program.type_text(keys)
   wait(300ms)
-  screen(program).contains(old_guides)
+  expected = if saved_design().done.is_empty() { old_guides } else { old_guides_once_begun }
+  warns = screen(program).contains(expected)
+  expect screen(program).contains("The guides are out of date.") == warns
+  warns
 }
 
 test "a change of order makes the guides old on every screen, until it's undone" with scenarios {
@@ -823,8 +831,7 @@ fn keys_for(visit: Visit) -> Text {
 
 // This goes by the two files alone.
 fn folder_has_old_guides() -> Bool {
-  design = design_file.decode(read_file("print/picture.json") else panic("nothing is saved"))
-  read_file("print/guides.html") is some(kept) and guides_for(design) != kept
+  read_file("print/guides.html") is some(kept) and guides_for(saved_design()) != kept
 }
 
 test "the warning shows exactly when the folder's guides aren't the design's" (visits: Visits)
@@ -926,5 +933,103 @@ test "a stroke that can't change anything doesn't make the guides old" with scen
     program = open_with_sky_and_sun_done()
     press(program, "g", "Wrote 5 guides")
     expect not warns_after(program, "9d hh") and warns_after(program, "lll")
+  })
+}
+
+test "recording leaves the guides as they are, and is remembered" with scenarios {
+  on_machine(() => {
+    first = open_print()
+    press(first, "g", "Wrote 5 guides")
+    page = read_file("print/guides.html")
+    expect not warns_after(first, "\t\tcycy")
+    expect screen(first).contains("Order  ✓Sky [✓Sun] Sea  Red  Navy")
+    press(first, "g", "Wrote 5 guides")
+    expect read_file("print/guides.html") == page
+
+    press(first, "c", "Is stage 3, Sea, cut and printed? y records it.")
+    expect not warns_after(first, "q") and not screen(first).contains("Is stage")
+    quit(first)
+    expect saved_design().done == [0, 1]
+
+    second = open_print()
+    expect not warns_after(second, "\t\t") and screen(second).contains("stage 3 of 5")
+    expect screen(second).contains("Order  ✓Sky  ✓Sun [Sea] Red  Navy")
+    press(second, "cycycyc", "no stage is left")
+    quit(second)
+    expect saved_design().done == [0, 1, 3, 4, 7]
+  })
+}
+
+test "an ink that can't cover a done one holds up g and c" with scenarios {
+  on_machine(() => {
+    program = open_print()
+    press(program, "\t\tcycycy\tH3  ", "Sand can't cover Sea, which is already printed.")
+    press(program, "g", "No guides were written")
+    press(program, "\t\tc", "Nothing can be recorded, because there's no plan")
+    press(program, "y\t\tjjlll ", "Order  ✓Sky  ✓Sun  ✓Sea  Sand  Red  Navy")
+    expect read_file("print/guides.html") is none
+  })
+}
+
+// The squares of the first sheet that are raised, and those that are cut.
+fn first_sheet() -> List<Text> {
+  page = read_file("print/guides.html") else panic("no guides")
+  ["raised", "cut"].map(class => {
+    path = page.cut_text("class=\"{class}\" d=").1 else panic("no such path")
+    Text(path.cut('>').0)
+  })
+}
+
+test "c refuses while the guides are old, and new ones fit what's done" with scenarios {
+  on_machine(() => {
+    program = open_print()
+    press(program, "g", "Wrote 5 guides")
+    before = first_sheet()
+    expect warns_after(program, "\t\tcy\t9l  ") and screen(program).contains(old_guides_once_begun)
+    press(program, "\t\tc", "the guides are out of date, and you may have cut from them.")
+    expect warns_after(program, "y") and saved_design().done == [0]
+
+    press(program, "g", "Wrote 6 guides")
+    expect first_sheet() == before
+    expect not warns_after(program, "cy") and saved_design().done == [0, 1]
+  })
+}
+
+test "a stage that's recorded or taken back survives a power cut" with scenarios {
+  (keys, done): (Str, List<inks.Ink>) = each(("cy", [0, 1, 3]), ("Cy", [0]))
+  on_machine(() => {
+    open_with_sky_and_sun_done().type_text("\t\t" + keys)
+    wait(300ms)
+    power_loss()
+    expect saved_design().done == done
+  })
+}
+
+test "stopping during a question about a stage leaves the record as it is" with scenarios {
+  ((stop, exit_code), key) = (each(stops[1..]), each("c", "C"))
+  on_machine(() => {
+    program = open_with_sky_and_sun_done()
+    press(program, "\t\t" + key, "? y ")
+    stop.send_to(program)
+    expect program.wait_for_exit(10s) == exit_code and saved_design().done == [0, 1]
+  })
+}
+
+test "after c or C, every key but y closes the question, and does nothing else" with scenarios {
+  set_time_limit(120s)
+  asking = each("c", "C")
+  on_machine(() => {
+    program = open_with_sky_and_sun_done()
+    press(program, "\t\t", "stage 3 of 5")
+    before = cells_of(frame_of(program))
+    for key in every_key {
+      if key == "y" { continue }
+      program.type_text(asking + key)
+      wait(300ms)
+      expect cells_of(frame_of(program)) == before and program.exit_code() is none
+    }
+
+    expect saved_design().done == [0, 1] and read_file("print/guides.html") is none
+    expect not program.terminal_output().contains("\x1b[?1049l")
   })
 }

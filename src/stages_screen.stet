@@ -28,6 +28,8 @@ fn checkers_beside(ink: Color, grays: [Color; 2], corks: [Color; 2]) -> [Color; 
 
 pub fn show(edit app: App) {
   adjust_measures(edit app)
+  if ui.is_pressed(:char('c')) { app.ask_to_record() }
+  if ui.is_pressed(:char('C')) { app.ask_to_take_back() }
   if app.work.plan.value is :printable(steps) and not steps.is_empty() {
     // The picture may have lost colors since this screen was last open.
     last = steps.size - 1
@@ -87,6 +89,7 @@ fn show_stage(app: App, steps: [Step], scale: Size) {
     ("arrows", "stage"),
     ("- +", "block: {design.measures.block_size()}"),
     ("[ ]", "thinnest ridge: {design.measures.ridge_mm} mm"),
+    ("c", "record"),
   ])
 }
 

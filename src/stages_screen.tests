@@ -1,6 +1,8 @@
 import ./grid { Grid, width }
 import ./harbor
-import ./sessions { app_with, frame_after, grids_on, legend_color, press, shift_tab, window_sizes }
+import ./sessions {
+  app_with, frame_after, grids_on, harbor_with, legend_color, press, shift_tab, window_sizes,
+}
 import ./sketches { Patch, patchwork, sketch }
 import ./thin_mark { pink }
 
@@ -199,4 +201,63 @@ test "what's raised, thin, cut now and cut before look different in any ink" (in
 test "they look different in every gray" {
   level = u8(5 * each(0..52))
   expect_surfaces_to_differ(Color { red: level, green: level, blue: level })
+}
+
+test "c shows the first stage that isn't done and asks, and y records it" {
+  var app = harbor_with([0])
+  asked = press(edit app, shift_tab + each("h", "lll") + "c")
+  expect asked.lines()[23].trim() == "Is stage 2, Sun, cut and printed? y records it."
+  expect asked.contains("stage 2 of 5") and app.work.design.done == [0]
+  expect press(edit app, "y").contains("Order  ✓Sky [✓Sun] Sea  Red  Navy")
+}
+
+test "a print opens at the first stage that isn't done, or else at the last" {
+  count = each(0..=5)
+  harbor_order: List<Ink> = [0, 1, 3, 4, 7]
+  var app = harbor_with(harbor_order[..count])
+  expect press(edit app, shift_tab).contains("stage {min(count + 1, 5)} of 5")
+}
+
+test "either y empties the undo and the redo history" {
+  var app = harbor_with([0])
+  _ = press(edit app, shift_tab + "]]u" + each("cy", "Cy"))
+  design = copy app.work.design
+  _ = press(edit app, each("u", "U"))
+  expect app.work.design == design and design.measures.ridge_mm == 5
+}
+
+test "the order is held until its stage is taken back" {
+  var app = harbor_with([])
+  expect press(edit app, "{shift_tab}cy{shift_tab}l ").contains("Order  ✓Sky  Sun")
+  expect press(edit app, "\tC").lines()[23].trim() == "Take back stage 1, Sky? y takes it back."
+  expect press(edit app, "y").contains("Order [Sun] Sky")
+  expect press(edit app, "u").contains("Order [Sun] Sky") and app.work.design.done.is_empty()
+  expect press(edit app, "C").contains("There's nothing to take back")
+}
+
+test "c refuses on a blank picture, or with a ring of inks" {
+  (row, reason) = each(("", "no stage is left"), ("01", "there's no plan"))
+  var app = app_with([row])
+  app.work.change((edit design) => design.coverage.set(1, 0, false))
+  expect press(edit app, shift_tab + "c").contains(reason)
+  _ = press(edit app, "y")
+  expect app.work.design.done.is_empty()
+}
+
+test "an ink that's all painted over holds up the plan, until it's taken back" {
+  var app = harbor_with([])
+  _ = press(edit app, "xy2f b8 lljj {shift_tab}cy\t5fll ")
+  screen = press(edit app, shift_tab + "l")
+  expect screen.contains("Order  ✓Sun [Red] Navy") and screen.contains("There's nothing to cut.")
+  expect press(edit app, shift_tab + "jjjjl ")
+    .contains("Red can't cover Sun, which is already printed.")
+  expect press(edit app, "\t").contains("C take back")
+  expect press(edit app, "Cy").contains("Order  Red [Navy]")
+}
+
+test "the keys for recording are in the help, beside the largest measures" {
+  var app = harbor_with([])
+  lines = press(edit app, shift_tab + "++]]]]").lines().map(line => Text(line.trim()))
+  expect lines[21] == "arrows stage  - + block: 180 × 150 mm  [ ] thinnest ridge: 8 mm  c record"
+  expect lines[22] == "C take back  Tab next screen  u undo  U redo  g write the guides  q quit"
 }

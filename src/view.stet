@@ -1,7 +1,8 @@
 // What every screen shows, and the keys that work on all of them.
 import extra/term_ui as ui
 import extra/tui { Run, Style }
-import ./app { App, Screen, finish_the_shape }
+import ./app { App, Question, Screen, finish_the_shape }
+import ./design { Design }
 import ./inks_screen
 import ./paint_screen
 import ./picture
@@ -11,8 +12,11 @@ import ./widgets
 const min_columns = 80
 const min_rows = 24
 
-const question = "Clear the whole picture? y clears it, any other key keeps it."
+const clear_question = "Clear the whole picture? y clears it, any other key keeps it."
 const old_guides = "The guides are out of date. New ones may not fit a block that's partly cut."
+
+const old_guides_once_begun =
+  "The guides are out of date. New ones will fit the stages that are done."
 
 // The caller handles g, which needs the disk.
 pub fn show(edit app: App) {
@@ -23,7 +27,7 @@ pub fn show(edit app: App) {
 
     // The caller has already lifted the pen for Ctrl-Z.
     if event is not :key(:char('z'), :ctrl) { app.skipped = 0 }
-    app.asks_to_clear and take_answer(edit app, event)
+    app.question.take() is some(question) and take_answer(edit app, question, event)
   })
 
   if ui.is_pressed(:char('q')) { ui.quit() }
@@ -46,7 +50,7 @@ pub fn show(edit app: App) {
     if crowded_out(app) is some(notice) {
       ui.label(notice, style: widgets.strong)
     } else {
-      show_keys()
+      show_keys(app.screen)
     }
 
     show_notice(app, columns)
@@ -55,10 +59,13 @@ pub fn show(edit app: App) {
 }
 
 // Returns false for Ctrl-C, which goes on to stop the program.
-fn take_answer(edit app: App, event: tui.Event) -> Bool {
-  app.asks_to_clear = false
+fn take_answer(edit app: App, question: Question, event: tui.Event) -> Bool {
   if event is :key(:char('y'), :plain) {
-    app.work.change((edit design) => design.picture = picture.blank())
+    match question {
+      :clear => app.work.change((edit design) => design.picture = picture.blank())
+      :record(_) => app.work.record()
+      :take_back(_) => app.work.take_back()
+    }
   }
 
   event is not :key(:char('c'), :ctrl)
@@ -76,14 +83,19 @@ fn show_header(current: Screen) {
   )
 }
 
-fn show_keys() {
-  widgets.key_line([
-    ("Tab", "next screen"),
-    ("u", "undo"),
-    ("U", "redo"),
-    ("g", "write the guides"),
-    ("q", "quit"),
-  ])
+fn show_keys(screen: Screen) {
+  // The Stages screen's own row of keys is full, and is only there with a plan, which C doesn't
+  // need.
+  extra: List<(Str, Str)> = if screen is :stages { [("C", "take back")] } else { [] }
+  widgets.key_line(
+    extra + [
+      ("Tab", "next screen"),
+      ("u", "undo"),
+      ("U", "redo"),
+      ("g", "write the guides"),
+      ("q", "quit"),
+    ]
+  )
 }
 
 // When g lifts the pen there may be two answers, and the last row only has room for g's.
@@ -91,23 +103,37 @@ fn crowded_out(app: App) -> Text? {
   if app.notice.is_empty() { none } else { app.skipped_notice() }
 }
 
-// A failed save leaves half of the row for a notice, and more for the question.
+// A long name gives way, so that the rest of the question fits in `columns`.
+fn wording(question: Question, design: Design, columns: Int) -> Text {
+  done = design.done.size
+  (before, ink, after) = match question {
+    :clear => return clear_question
+    :record(ink) => ("Is stage {done + 1}, ", ink, ", cut and printed? y records it.")
+    :take_back(ink) => ("Take back stage {done}, ", ink, "? y takes it back.")
+  }
+
+  before + tui.truncate(design.name_of(ink), max(columns - before.size - after.size, 1)) + after
+}
+
+// A failed save leaves half of the row for a notice, and more for a question.
 fn show_notice(app: App, columns: Size) {
-  notice: Text = if app.asks_to_clear {
-    question
-  } else if app.notice.is_empty() {
-    app.skipped_notice() else ""
-  } else {
-    app.notice
+  design = app.work.design.value
+  answer = if app.notice.is_empty() { app.skipped_notice() else "" } else { app.notice }
+  if app.guides.are_old
+      and app.question is none
+      and answer.is_empty()
+      and app.save_problem.is_empty() {
+    return ui.label(
+      if design.done.is_empty() { old_guides } else { old_guides_once_begun },
+      style: widgets.alarm,
+    )
   }
 
-  if app.guides.are_old and notice.is_empty() and app.save_problem.is_empty() {
-    return ui.label(old_guides, style: widgets.alarm)
-  }
-
-  shares = if app.asks_to_clear { 5 } else if notice.is_empty() { 1 } else { 2 }
+  shares = if app.question is not none { 5 } else if answer.is_empty() { 1 } else { 2 }
   problem = tui.truncate(app.save_problem, columns / shares)
   gap = if problem.is_empty() { "" } else { "  " }
+  room = columns - tui.display_width(problem) - gap.size
+  notice = app.question.map(question => wording(question, design, room)) else answer
   ui.styled_text(
     [
       Run { text: problem, style: widgets.alarm },

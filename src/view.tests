@@ -1,4 +1,3 @@
-import ./design { Design }
 import ./sessions { app_with, frame_after, press }
 import ./sketches { sketch }
 
@@ -32,7 +31,7 @@ test "a failed save and a notice both show, whatever the window and the folder's
 test "the whole question shows beside a failed save" {
   var app = App { ..app_with(["0"]), save_problem: "Not saved: picture.json: the disk is full" }
   screen = press(edit app, "x")
-  expect screen.contains("Not saved") and screen.contains(question)
+  expect screen.contains("Not saved") and screen.contains(clear_question)
   expect frame_after(edit app, "", (60, 10)).text().contains("Clear the whole picture? y clears")
 }
 
@@ -48,12 +47,12 @@ test "the warning of old guides gives way to a failed save, a question or an ans
   var app = app_with_old_guides()
   match each(0..3) {
     0 => app.save_problem = "Not saved"
-    1 => app.asks_to_clear = true
+    1 => app.question = :clear
     else => app.notice = "No guides were written"
   }
 
   expect frame_after(edit app, "").text().lines()[23].trim()
-    == if app.asks_to_clear { question } else { app.save_problem + app.notice }
+    == if app.question is not none { clear_question } else { app.save_problem + app.notice }
   app.save_problem.clear()
   expect press(edit app, "l").contains(old_guides)
 }
@@ -123,4 +122,20 @@ test "every screen names an ink that can't cover a done one, and shortens long n
 
   screen = press(edit app, "")
   expect screen.contains("a… can't cover Seaa") and screen.contains("a…, which is already printed.")
+}
+
+test "a question about a stage fits, with a long name and a failed save" {
+  (key, start, end) = each(
+    ("c", "Is stage 2, Sun", "…, cut and printed? y records it."),
+    ("C", "Take back stage 1, Sky", "…? y takes it back."),
+  )
+  var app = app_with(["01"], done: [0])
+  for ink in [0, 1] {
+    app.work.change((edit design) => design.shelf[ink].name.add("青".repeat(60)))
+  }
+
+  app.save_problem = each("", "Not saved: picture.json: the disk is full")
+  line = press(edit app, sessions.shift_tab + key).lines()[23].trim()
+  expect line.contains(start) and line.ends_with(end)
+  expect line.starts_with("Not saved") != app.save_problem.is_empty()
 }

@@ -1,5 +1,6 @@
 // The design as it is now, the plan that follows from it, and its history for undo.
 import ./design { Design }
+import ./inks { Ink }
 import ./plan { Plan }
 
 // Everything is frozen, because the screen copies this at every key.
@@ -41,4 +42,24 @@ pub fn Work.redo(edit self) {
   next = @undone.pop() else return
   @earlier.push(@design)
   @switch_to(next)
+}
+
+// The ink of the first stage that isn't done, if there's a plan and it has one.
+pub fn Work.next_ink(self) -> Ink? {
+  :printable(steps) = @plan.value else return none
+  (try steps.get(@design.done.size)).stage.ink
+}
+
+// This and `take_back` empty the history, so that undo and redo never change what's done.
+pub fn Work.record(edit self) {
+  ink = @next_ink() else return
+  var design = copy @design.value
+  design.done.push(ink)
+  self = Work.new(design)
+}
+
+pub fn Work.take_back(edit self) {
+  var design = copy @design.value
+  _ = design.done.pop() else return
+  self = Work.new(design)
 }
