@@ -613,37 +613,44 @@ fn guides_for(design: Design) -> Text? {
   if steps.is_empty() { none } else { guides.document(design, steps).text() }
 }
 
+fn design_of(model: Painter) -> Design {
+  Design { ..Design.new(model.picture()), done: model.done }
+}
+
 test "what looks painted reaches the guides and the saved picture, whatever the keys" (
   starts_with_pen: Bool,
+  has_begun: Bool,
   keys: Keys,
   way: u8,
 ) with scenarios {
   set_time_limit(120s)
   (stop, exit_code) = stops[way % stops.size]
   on_machine(() => {
-    program = open_print()
-    var model = Painter.new(), written: Text? = none
+    program = if has_begun { open_with_sky_and_sun_done() } else { open_print() }
+    var model = Painter.new(if has_begun { [0, 1] } else { [] }), written: Text? = none
     for key in [if starts_with_pen { Key.pen } else { :box }, :space] + keys {
       // On Inks, Space would change what covers what.
       if key is :space and not model.is_on_paint() { continue }
       program.type_text(key.typed)
       wait(100ms)
-      wants_guides = key is :guides and not model.is_asked
-      model.press(key)
+      wants_guides = key is :guides and model.asked is none
+      model.press(key, written is not none and written != guides_for(design_of(model)))
       if wants_guides and not model.has_unfinished_box() {
-        written = guides_for(Design.new(model.picture())) else written
+        written = guides_for(design_of(model)) else written
       }
 
       expect read_file("print/guides.html") == written
       expect screen(program).contains(finish_the_shape)
         == (wants_guides and model.has_unfinished_box())
-      expect screen(program).contains(question) == model.is_asked
+      expect screen(program).contains(question) == (model.asked == :clear)
+      expect screen(program).contains("y records it.") == (model.asked == :record)
+      expect screen(program).contains("y takes it back.") == (model.asked == :take_back)
     }
 
     // The first q would only close the question.
-    if model.is_asked and stop is :key("q") { program.type_text("q") }
+    if model.asked is not none and stop is :key("q") { program.type_text("q") }
     stop.send_to(program)
-    expect program.wait_for_exit(10s) == exit_code and saved_picture() == model.picture()
+    expect program.wait_for_exit(10s) == exit_code and saved_design() == design_of(model)
     expect program.terminal_output().contains(shape_left_out) == model.has_unfinished_box()
   })
 }
@@ -797,6 +804,8 @@ type Visit =
   | recolor(inks.Ink)
   | resize_block
   | change_ridge
+  | record
+  | take_back
   | undo
   | redo
   | write
@@ -821,6 +830,8 @@ fn keys_for(visit: Visit) -> Text {
     :recolor(ink) => "{on_inks}{"j".repeat(ink)}e\t\x15#808080\r\t\t"
     :resize_block => "\t\t+\t"
     :change_ridge => "\t\t[\t"
+    :record => "\t\tcy\t"
+    :take_back => "\t\tCy\t"
     :move_pen => " "
     :undo | :start_box => "u"
     :redo => "U"
