@@ -32,8 +32,31 @@ pub fn can_go_first(ink: Ink, waiting: [Ink], coverage: Coverage) -> Bool {
 // An ink that's waiting, and one that's already printed and that it can't cover.
 pub data Blockage { top: Ink, printed: Ink }
 
+pub spec fn is_covered(printed: Ink, waiting: [Ink], coverage: Coverage) -> Bool {
+  every top in waiting { coverage.can_cover(top, printed) }
+}
+
+pub spec fn is_first_blockage(
+  found: Blockage,
+  done: [Ink],
+  waiting: [Ink],
+  coverage: Coverage,
+) -> Bool {
+  waiting.has(found.top)
+    and not coverage.can_cover(found.top, found.printed)
+    and (every top in waiting { top >= found.top or coverage.can_cover(top, found.printed) })
+    and any at in 0..done.size {
+      done[at] == found.printed and every i in 0..at { is_covered(done[i], waiting, coverage) }
+    }
+}
+
 // Finds the earliest printed ink that's in the way, and the lowest-numbered ink that it holds up.
 pub fn find_blockage(done: [Ink], waiting: [Ink], coverage: Coverage) -> Blockage? {
+  claim if result is some(found) { is_first_blockage(found, done, waiting, coverage) }
+  claim if result is none {
+    every printed in done { is_covered(printed, waiting, coverage) }
+  }
+
   for printed in done {
     if waiting.filter(top => not coverage.can_cover(top, printed)).min() is some(top) {
       return Blockage { top, printed }

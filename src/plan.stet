@@ -19,6 +19,15 @@ pub type Plan =
 
 // The picture's inks that aren't done, in the shelf's order.
 fn inks_left(design: Design) -> List<Ink> {
+  claim every ink: Ink {
+    result.count_of(ink)
+      == if design.picture.rows.any(row => row.has(ink)) and not design.done.has(ink) {
+        1
+      } else {
+        0
+      }
+  }
+
   picture.inks_used(design.picture).filter(ink => not design.done.has(ink))
 }
 
@@ -75,6 +84,14 @@ pub fn make(design: Design) -> Plan {
     }
   }
 
+  // The done stages come first, as recorded, each with the block that it was printed from.
+  claim if result is :printable(steps) {
+    design.done.size <= steps.size and every i in 0..design.done.size {
+      steps[i].stage.ink == design.done[i]
+        and stages.holds_what_remains(steps[i].stage.block, design.picture, design.done[..i])
+    }
+  }
+
   // No step gets ink on what's to stay bare paper.
   claim if result is :printable(steps) {
     every step in steps {
@@ -106,6 +123,17 @@ pub fn make(design: Design) -> Plan {
       and every ink in stuck { design.picture.rows.any(row => row.has(ink)) }
   }
 
+  // A ring is only blamed if no done ink is in the way, and has none in it.
+  claim if result is :impossible(stuck) {
+    every printed in design.done {
+      not stuck.has(printed) and order.is_covered(printed, inks_left(design), design.coverage)
+    }
+  }
+
+  claim if result is :blocked(blockage) {
+    order.is_first_blockage(blockage, design.done, inks_left(design), design.coverage)
+  }
+
   if order.find_blockage(design.done, inks_left(design), design.coverage) is some(blockage) {
     return :blocked(blockage)
   }
@@ -114,7 +142,9 @@ pub fn make(design: Design) -> Plan {
   match order.schedule(wanted_order(design), design.coverage) {
     :deadlock(stuck) => :impossible(stuck)
     :order(rest) => {
+      prove every printed in design.done { order.is_covered(printed, rest, design.coverage) }
       inks = design.done + rest
+      prove order.is_printable(inks, design.coverage)
 
       // An ink needn't cover itself, because none is printed twice.
       prove every later in 0..inks.size {
