@@ -1,5 +1,6 @@
 // Everything that the member decides about a print.
 import ./color { Color, paper_color, rgb }
+import ./grid { Column, Row }
 import ./inks { Coverage, Ink, ink_count }
 import ./picture { Paint, Picture }
 import ./progress
@@ -50,6 +51,19 @@ pub fn Design.color_of(self, paint: Paint) -> Color {
   if paint is some(ink) { @shelf[ink].color } else { paper_color }
 }
 
+// Whether this square of the picture was raised for a stage that's done.
+pub spec fn Design.was_raised(self, stage: Int, x: Column, y: Row) -> Bool {
+  @picture.at(x, y) is some(ink) and not @done[..stage].has(ink)
+}
+
+// The same stages are done, with the same raised squares, on a block of the same size.
+pub spec fn keeps_done_stages(was: Design, now: Design) -> Bool {
+  now.done == was.done and every stage in 0..was.done.size {
+    now.measures.square_mm == was.measures.square_mm
+      and every x: Column, y: Row { now.was_raised(stage, x, y) == was.was_raised(stage, x, y) }
+  }
+}
+
 pub fn Design.is_fixed(self, paint: Paint) -> Bool { progress.is_fixed(@done, paint) }
 
 pub fn Design.can_paint(self, point: Point, paint: Paint) -> Bool {
@@ -58,6 +72,8 @@ pub fn Design.can_paint(self, point: Point, paint: Paint) -> Bool {
 
 // Paints the squares that it can, and returns how many others it would have changed.
 pub fn Design.draw(edit self, shape: Shape, paint: Paint) -> Size {
+  claim keeps_done_stages(old self, self)
+
   // A stroke may cross a square more than once.
   var painted = copy @picture, skipped = Set<Point>()
   for point in shapes.squares_of(shape, @picture) {

@@ -1,5 +1,5 @@
 // Turns a design into the steps of a print. The screen and the guides both show these.
-import ./design { Design }
+import ./design { Design, keeps_done_stages }
 import ./gentlest
 import ./grid { Column, Grid, Row }
 import ./inks { Ink }
@@ -173,6 +173,24 @@ pub proof fn what_can_be_printed_is_planned(design: Design, inks: [Ink]) {
 
   if make(design) returns plan and plan is :impossible(stuck) {
     order.no_order_escapes_a_deadlock(stuck, inks, design.coverage)
+  }
+}
+
+// A plan fits the block that was cut for an earlier one: each done stage has the same place, ink
+// and raised squares in both. The rest of `make`'s claims say that it goes on from there to the
+// picture.
+pub proof fn a_later_plan_fits_the_block(was: Design, now: Design) {
+  require keeps_done_stages(was, now)
+  claim if make(was) returns earlier
+      and earlier is :printable(cut)
+      and make(now) returns later
+      and later is :printable(steps) {
+    every i in 0..was.done.size {
+      steps[i].stage.ink == cut[i].stage.ink and every x: Column, y: Row {
+        (steps[i].stage.block.at(grid.width - 1 - x, y) is :raised)
+          == (cut[i].stage.block.at(grid.width - 1 - x, y) is :raised)
+      }
+    }
   }
 }
 

@@ -51,11 +51,11 @@ fn adjust_measures(edit app: App) {
   Measures { square_mm, ridge_mm } = app.work.design.measures
   for (key, by) in [(Char('-'), -1), ('+', 1), ('=', 1)] {
     if not ui.is_pressed(:char(key)) { continue }
-    if not app.work.design.done.is_empty() {
+    app.work.change((edit design) => if not design.done.is_empty() {
       app.notice = "The block's size can't change, because of the stages that are done."
     } else if SquareMm.of(square_mm + by) is some(mm) {
-      app.work.change((edit design) => design.measures.square_mm = mm)
-    }
+      design.measures.square_mm = mm
+    })
   }
 
   for (key, by) in [(Char('['), -1), (']', 1)] {

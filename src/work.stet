@@ -1,5 +1,5 @@
 // The design as it is now, the plan that follows from it, and its history for undo.
-import ./design { Design }
+import ./design { Design, keeps_done_stages }
 import ./inks { Ink }
 import ./plan { Plan }
 
@@ -13,11 +13,20 @@ pub type Work {
   // The plan is never out of date.
   claim @plan.value == plan.make(@design.value)
 
+  // Only recording and taking back change a done stage, and undo and redo never could.
+  claim every method except [record, take_back] {
+    keeps_done_stages((old self).design.value, @design.value)
+  }
+  claim every other in @earlier { keeps_done_stages(@design.value, other.value) }
+  claim every other in @undone { keeps_done_stages(@design.value, other.value) }
+
 pub fn Work.new(take design: Design) -> Work {
   Work { plan: Frozen.of(plan.make(design)), design: Frozen.of(design) }
 }
 
 fn Work.switch_to(edit self, take design: Frozen<Design>) {
+  proved require keeps_done_stages(@design.value, design.value)
+
   @plan = Frozen.of(plan.make(design.value))
   @design = design
 }
@@ -52,6 +61,15 @@ pub fn Work.next_ink(self) -> Ink? {
 
 // This and `take_back` empty the history, so that undo and redo never change what's done.
 pub fn Work.record(edit self) {
+  claim @design.value.picture == old @design.value.picture
+    and @design.value.measures == old @design.value.measures
+  claim @design.value.done
+    == if (old self).next_ink() is some(ink) {
+      old @design.value.done + [ink]
+    } else {
+      old @design.value.done
+    }
+
   ink = @next_ink() else return
   var design = copy @design.value
   design.done.push(ink)
@@ -59,6 +77,10 @@ pub fn Work.record(edit self) {
 }
 
 pub fn Work.take_back(edit self) {
+  claim @design.value.picture == old @design.value.picture
+    and @design.value.measures == old @design.value.measures
+  claim @design.value.done == (old @design.value.done)[..max(old @design.value.done.size - 1, 0)]
+
   var design = copy @design.value
   _ = design.done.pop() else return
   self = Work.new(design)
