@@ -53,6 +53,7 @@ fn handle_keys(edit app: App) {
     if progress.was_printed_over(app.work.design.done, top, below) {
       app.notice = "That can't change, because both stages are done, and one ink covered the other."
     } else {
+      // allow(slow-guard): the done stages are checked once for each key.
       app.work.change(
         (edit design) => design.coverage.set(top, below, not design.coverage.can_cover(top, below))
       )

@@ -62,6 +62,7 @@ pub fn show(edit app: App) {
 fn take_answer(edit app: App, question: Question, event: tui.Event) -> Bool {
   if event is :key(:char('y'), :plain) {
     match question {
+      // allow(slow-guard): the done stages are checked once for each key.
       :clear => app.work.change((edit design) => design.picture = picture.blank())
       :record(_) => app.work.record()
       :take_back(_) => app.work.take_back()

@@ -72,6 +72,8 @@ pub fn Work.record(edit self) {
 
   ink = @next_ink() else return
   var design = copy @design.value
+
+  // allow(slow-guard): the done stages are checked once for each key.
   design.done.push(ink)
   self = Work.new(design)
 }
@@ -82,6 +84,8 @@ pub fn Work.take_back(edit self) {
   claim @design.value.done == (old @design.value.done)[..max(old @design.value.done.size - 1, 0)]
 
   var design = copy @design.value
+
+  // allow(slow-guard): the done stages are checked once for each key.
   _ = design.done.pop() else return
   self = Work.new(design)
 }

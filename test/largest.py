@@ -1,7 +1,8 @@
 #!/usr/bin/env python3
 """Paints on the hardest design there is, and writes its guides before and after.
 
-It has nine inks that may go in any order, so every set of them is weighed at every stroke.
+It has nine inks that may go in any order, so every set of them is weighed at every stroke. Then
+every stage is recorded, and a box is drawn over the whole picture.
 """
 import fcntl, json, os, pty, random, select, struct, subprocess, termios, time
 
@@ -42,6 +43,15 @@ try:
     wait_for(b"Wrote")
     print(f"{(time.monotonic() - start) / STROKES * 1000:.0f} ms a stroke")
 
+    start = time.monotonic()
+    os.write(ours, b"\t\t" + b"cy" * 9 + b"c")
+    wait_for(b"left.")
+    print(f"{(time.monotonic() - start) / 9 * 1000:.0f} ms to record a stage")
+
+    # Nothing can be given to bare paper now.
+    os.write(ours, b"\t" + b"H" * 7 + b" " + b"L" * 7 + b"J" * 6 + b" ")
+    wait_for(f"{36 * 30 - STROKES:,}".encode())
+
     os.write(ours, b"q")
     wait_for(b"\x1b[?1049l")
     assert program.wait(30) == 0
@@ -49,6 +59,8 @@ finally:
     program.kill()
 
 with open("print/picture.json") as file:
-    assert json.load(file)["rows"] == ["." * STROKES + rows[0][STROKES:]] + rows[1:]
+    saved = json.load(file)
+assert saved["rows"] == ["." * STROKES + rows[0][STROKES:]] + rows[1:]
+assert sorted(saved["done"]) == list(range(1, 10))
 with open("print/guides.html") as file:
     assert file.read().count("<h1>") == 9
