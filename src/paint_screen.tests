@@ -151,7 +151,8 @@ test "an unfinished shape is shown as it will be painted" {
 const because = "can't change, because of the stages that are done."
 
 test "a box paints the squares that it can, as one step of undo" {
-  var app = harbor_with([0, 1])
+  var app = harbor_with([])
+  _ = press(edit app, "\t\tcycy\t")
   :printable(before) = copy app.work.plan.value else panic("it can't be printed")
   screen = press(edit app, "9 llj ")
   expect screen.contains("1 square {because}") and screen.contains("Navy  Black")
@@ -163,6 +164,8 @@ test "a box paints the squares that it can, as one step of undo" {
   expect after[..2] == before[..2]
 
   expect not press(edit app, "u").contains(because) and app.work.design.picture == harbor.sketch()
+  _ = press(edit app, "u")
+  expect app.work.design == harbor_with([0, 1]).work.design
 }
 
 test "a line or a stroke only counts the squares that it would have changed, once each" {
