@@ -1,10 +1,10 @@
 # Notes
 
 ## Open questions
-- **What about a stage that's cut, but not printed yet?** The record only knows stages that are both.
-  Until the next one is recorded, we assume that the block is as it was for the last done stage. So
-  a change made meanwhile may not fit the new cuts, though the warning says that new guides "will fit
-  the stages that are done".
+- **What should `r` do when the colors say that a done ink can't cover one done before it?** The ticket
+  doesn't mention done stages, and that cell has to stay "yes" (rules 2 and 9). We assume that `r`
+  keeps just those cells, sets the rest and says how many it kept, as a painting tool does. It could
+  refuse altogether instead.
 
 ## Rules that must always hold
 1. Anything carved away stays gone in every later stage.
@@ -22,6 +22,8 @@
    its size, whatever I press, and after reopening too.
 10. Every plan can be finished from the block that I've really cut, and ends with the picture that I
     painted.
+11. `r` changes only coverings between the ink on the left and another ink.
+12. One `u` puts back all that one `r` changed.
 
 ## Other rules
 - A picture is 36 by 30 squares in up to nine inks, so that there's a key for each ink, and the
@@ -37,6 +39,15 @@
   close to that gray.
 - In a new print, each ink covers just those that are lighter. Changing an ink's color doesn't change
   what it covers. Every ink covers bare paper.
+- On Inks, `r` sets the row and the column of the ink on the left, with or without a plan. In each
+  pair the darker ink covers the lighter and not the reverse, and equally light inks cover each other.
+  Lightness is the whole number from 0 to 255 that the order uses. Inks that aren't in the picture
+  count too.
+- `r` asks nothing, and says how many cells it changed. If they all follow the colors already, it says
+  so, and leaves undo and redo as they were.
+- `r` never says that a done ink can't cover one done before it. It counts those cells apart, as in
+  "11 coverings changed. 1 can't change, because of the stages that are done." Like Space, it may
+  leave a remaining ink unable to cover a done one, so that there's no plan.
 - Inks that aren't in the picture get no stage, and are in nobody's way, unless they're done. A done
   ink keeps its stage when it's all painted over, and the next stage says that there's nothing to cut.
 - Done stages come first, as recorded. Where several orders work for the rest, the one with the fewest
@@ -65,6 +76,8 @@
   back the last done one. They're answered as `x` is, and either `y` empties the undo and redo history.
 - `c` refuses if there's no plan, no stage is left or the guides are out of date, and gives the first
   of those reasons. A folder with no guides doesn't stop it. `C` only needs a done stage.
+- The record only knows stages that are both cut and printed. Until the next one is recorded, the block
+  counts as it was for the last done stage, so a change made meanwhile may not fit newer cuts.
 - Once any stage is done, bare paper is fixed, and so is each done ink but the last. Their squares
   can't be painted over, and no other square can be given to them.
 - A tool paints and previews just the squares that it can. It then says how many others it would have
