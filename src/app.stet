@@ -1,7 +1,7 @@
 // The state of the interface.
 import unicode
 import ./color { Color }
-import ./design { Design, Tin }
+import ./design { Design, Tally, Tin }
 import ./easel { Easel, Tool }
 import ./inks { Ink }
 import ./kept_guides { GuidesFile, KeptGuides }
@@ -78,6 +78,25 @@ pub fn App.lift_pen(edit self) {
   claim not @easel.is_pen_down()
 
   if @easel.is_pen_down() { @mark() }
+}
+
+// Sets the coverings of the ink on the left from its color, as one step of undo.
+pub fn App.cover_by_color(edit self) {
+  ink = @top
+  var tally = Tally {}
+  @work.change((edit design) => tally = design.cover_by_color(ink))
+  @notice = tally_notice(tally)
+}
+
+fn tally_notice(tally: Tally) -> Text {
+  changed = "{tally.changed.with_noun("covering", "coverings")} changed."
+  refusal = "can't change, because of the stages that are done."
+  match (tally.changed, tally.kept) {
+    (0, 0) => "The coverings already follow this ink's color."
+    (_, 0) => changed
+    (0, kept) => "{kept.with_noun("covering", "coverings")} {refusal}"
+    (_, kept) => "{changed} {kept} {refusal}"
+  }
 }
 
 pub fn App.ask_to_clear(edit self) {

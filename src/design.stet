@@ -87,3 +87,29 @@ pub fn Design.draw(edit self, shape: Shape, paint: Paint) -> Size {
   @picture = painted
   skipped.size
 }
+
+// Of the coverings that didn't follow the colors, how many were changed, and how many had to be
+// kept for the stages that are done.
+pub data Tally { changed: Size = 0, kept: Size = 0 }
+
+// Between this ink and each other one, the darker covers the lighter, and equals cover each other.
+// But a done ink goes on covering those that it was printed over.
+pub fn Design.cover_by_color(edit self, ink: Ink) -> Tally {
+  var coverage = @coverage, tally = Tally {}
+  for other in 0..ink_count {
+    if other == ink { continue }
+    for (top, below) in [(ink, Ink(other)), (other, ink)] {
+      should_cover = @color_of(top).lightness() <= @color_of(below).lightness()
+      if coverage.can_cover(top, below) == should_cover { continue }
+      if progress.was_printed_over(@done, top, below) {
+        tally.kept += 1
+      } else {
+        coverage.set(top, below, should_cover)
+        tally.changed += 1
+      }
+    }
+  }
+
+  @coverage = coverage
+  tally
+}

@@ -36,6 +36,7 @@ pub fn show(edit app: App) {
       ("arrows", "move"),
       ("Space", "yes or no"),
       ("e", "edit the ink on the left"),
+      ("r", "set from its color"),
     ])
   })
 
@@ -60,6 +61,7 @@ fn handle_keys(edit app: App) {
     }
   }
 
+  if ui.is_pressed(:char('r')) { app.cover_by_color() }
   if ui.is_pressed(:char('e')) {
     tin = app.work.design.shelf[top]
     app.form = TinForm { ink: top, name: tin.name, hex: tin.color.hex() }

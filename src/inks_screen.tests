@@ -1,6 +1,6 @@
 import ./color { rgb }
 import ./design { Tin }
-import ./sessions { app_with, cells_of, frame_after, press }
+import ./sessions { app_with, cells_of, frame_after, harbor_with, press }
 import ./sketches { coverage_without, sketch }
 
 const erase = "\x15"
@@ -106,4 +106,102 @@ test "a done ink has to go on covering those done before it, and every other pai
 test "a done ink can be renamed and recolored, and keeps its place" {
   var app = app_with(["014"], done: [0, 1])
   expect press(edit app, "\tje{erase}Gold\t{erase}#ffffff\r").contains("Order  ✓Sky  ✓Gold  Red")
+}
+
+const already_follow = "The coverings already follow this ink's color."
+
+// The keys that change the color of the ink on the left.
+fn recolor(hex: Str) -> Text { "e\t{erase}{hex}\r" }
+
+fn answer_on(screen: Str) -> Str { screen.lines()[23].trim() }
+
+// The numbers of the inks that this one covers, and of those that cover it.
+fn coverings_of(app: App, ink: Ink) -> (List<Int>, List<Int>) {
+  coverage = app.work.design.coverage
+  numbers = List.filled_by(9, other => other + 1)
+  (
+    numbers.filter(number => coverage.can_cover(ink, number - 1)),
+    numbers.filter(number => coverage.can_cover(number - 1, ink)),
+  )
+}
+
+test "r sets an ink's coverings from its color, as one step of undo" {
+  var app = harbor_with([])
+  expect press(edit app, "\t" + recolor("#404040")).contains("Order  Sky  Sun  Sea  Red  Navy")
+  gray = app.work.design
+  expect gray.coverage == harbor_with([]).work.design.coverage
+
+  screen = press(edit app, "r")
+  expect answer_on(screen) == "12 coverings changed."
+  expect screen.contains("Order  Sun  Sea  Red  Sky  Navy")
+  expect coverings_of(app, 0) == ([2, 3, 4, 5, 6, 7], [8, 9])
+  covered = app.work.design
+
+  expect answer_on(press(edit app, "r")) == already_follow
+  expect press(edit app, "u").contains("Order  Sky  Sun  Sea  Red  Navy")
+  expect app.work.design == gray and gray.shelf[0].color == rgb(0x404040)
+  expect press(edit app, "U").contains("Order  Sun  Sea  Red  Sky  Navy")
+  expect app.work.design == covered
+}
+
+test "after r, inks that are equally light can each cover the other, whatever the column" {
+  var app = harbor_with([])
+  black = coverings_of(app, 8)
+
+  // The second isn't Sun's color, but rounds down to the same lightness.
+  _ = press(edit app, "\tjj" + recolor(each("#f5c542", "#c4c4c4")))
+  expect answer_on(press(edit app, "l".repeat(each(0..9)) + "r")) == "1 covering changed."
+  expect app.work.design.coverage.can_cover(1, 2) and app.work.design.coverage.can_cover(2, 1)
+  expect coverings_of(app, 8) == black
+}
+
+test "r leaves the coverings between other inks alone" {
+  var app = harbor_with([])
+  screen = press(edit app, "\tl jjjjjjj{recolor("#ffffff")}r")
+  expect answer_on(screen) == "14 coverings changed."
+  expect coverings_of(app, 7) == ([], [1, 2, 3, 4, 5, 6, 7, 9])
+  expect app.work.design.coverage.can_cover(0, 1)
+  expect screen.contains("Order  Navy  Sun  Sky  Sea  Red")
+}
+
+test "r works without a plan, and can bring it back" {
+  var app = harbor_with([])
+  expect press(edit app, "\tj ").contains("No order can print")
+  stuck = app.work.design
+  expect answer_on(press(edit app, "jjjr")) == already_follow and app.work.design == stuck
+
+  screen = press(edit app, "kkkr")
+  expect answer_on(screen) == "1 covering changed."
+  expect screen.contains("Order  Sky  Sun  Sea  Red  Navy")
+}
+
+test "r lets a done ink go on covering one that it was printed over, and says so" {
+  // Either Sky becomes darker than Sun, or Sun becomes lighter than Sky.
+  (keys, first_answer) = each(
+    (recolor("#c0c0c0"), "1 covering changed."),
+    (recolor("#404040"), "11 coverings changed."),
+    ("j" + recolor("#ffffff"), "1 covering changed."),
+  )
+  var app = harbor_with([0, 1])
+  expect answer_on(press(edit app, "\t{keys}r"))
+    == "{first_answer} 1 can't change, because of the stages that are done."
+  expect app.work.design.coverage.can_cover(1, 0) and app.work.design.done == [0, 1]
+  expect answer_on(press(edit app, "r"))
+    == "1 covering can't change, because of the stages that are done."
+
+  expect press(edit app, "u").contains("Order  ✓Sky  ✓Sun  Sea  Red  Navy")
+  expect app.work.design.coverage == harbor_with([]).work.design.coverage
+}
+
+test "like Space, r may leave an ink unable to cover a done one" {
+  var app = harbor_with([0])
+  screen = press(edit app, "\t{recolor("#404040")}r")
+  expect answer_on(screen) == "12 coverings changed."
+  expect screen.contains("Sun can't cover Sky, which is already printed.")
+}
+
+test "the help has r, and fits" {
+  var app = harbor_with([])
+  expect press(edit app, "\t").lines()[21].trim()
+    == "arrows move  Space yes or no  e edit the ink on the left  r set from its color"
 }
