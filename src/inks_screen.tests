@@ -205,3 +205,55 @@ test "the help has r, and fits" {
   expect press(edit app, "\t").lines()[21].trim()
     == "arrows move  Space yes or no  e edit the ink on the left  r set from its color"
 }
+
+test "an r that changes nothing leaves the redo as it was" {
+  var app = harbor_with([])
+  expect answer_on(press(edit app, "\tj ur")) == already_follow
+  expect press(edit app, "U").contains("Sun can't cover Sky.")
+}
+
+// There are few grays, so that ties are common.
+type Gray = Int where 0 <= it <= 3
+type DoneCount = Int where 0 <= it <= 8
+
+test "r follows the colors in just one row and column, counts the cells, and is undone by one u" (
+  grays: [Gray; 9],
+  refused: List<(Ink, Ink)>,
+  ink: Ink,
+  column: Ink,
+  done_count: DoneCount,
+) {
+  done = List.filled_by(done_count, at => Ink(at))
+  before = Design {
+    ..Design.new(sketch(["018"])),
+    shelf: List.filled_by(9, at => Tin { name: names[at], color: rgb(0x404040 * u32(grays[at])) }),
+    coverage: coverage_without(refused.filter(((top, below)) => not (below < top < done_count))),
+    done,
+  }
+
+  var expected = copy before, changed = 0, kept = 0
+  for top in 0..9 {
+    for below in 0..9 {
+      if (top == ink) == (below == ink) { continue }
+      is_lighter = grays[top] > grays[below]
+      if is_lighter and below < top < done_count {
+        kept += 1
+      } else {
+        expected.coverage.set(top, below, not is_lighter)
+        if before.coverage.can_cover(top, below) == is_lighter { changed += 1 }
+      }
+    }
+  }
+
+  var app = App { ..App.new(before), screen: :inks, top: ink, below: column }
+  answer = answer_on(press(edit app, "r"))
+  expect app.work.design.value == expected
+  expect answer.words().filter_map(word => word.to_int()) == [changed, kept].filter(n => n > 0)
+  expect (answer == already_follow) == (changed + kept == 0)
+  expect answer.ends_with("the stages that are done.") == (kept > 0)
+
+  _ = press(edit app, "u")
+  expect app.work.design.value == before
+  _ = press(edit app, "U")
+  expect app.work.design.value == expected
+}

@@ -794,6 +794,59 @@ test "after a g that fails, the warning goes by the guides that are left" with s
   })
 }
 
+test "in a new print r changes nothing, and leaves no warning or undo" with scenarios {
+  on_machine(() => {
+    program = open_print()
+    press(program, "g", "Wrote 5 guides")
+    expect not warns_after(program, "\t")
+    for _ in 0..9 {
+      press(program, "r", "The coverings already follow this ink's color.")
+      expect not warns_after(program, "j")
+    }
+
+    expect not warns_after(program, "u") and saved_design() == Design.new(harbor.sketch())
+  })
+}
+
+const make_sky_gray = "\te\t\x15#404040\r"
+
+test "r only works on the table, and then the warning and saving follow" with scenarios {
+  on_machine(() => {
+    first = open_print()
+    press(first, make_sky_gray + "g", "Wrote 5 guides")
+    gray = saved_design()
+
+    // These are Stages and then Paint.
+    for _ in 0..2 {
+      expect not warns_after(first, "\t")
+      before = cells_of(frame_of(first))
+      expect not warns_after(first, "r") and cells_of(frame_of(first)) == before
+    }
+
+    press(first, "\ter", "Skyr")
+    press(first, "\tr", "#404040r")
+    expect not warns_after(first, "\x1b") and not screen(first).contains("Skyr")
+    expect saved_design() == gray
+
+    press(first, "r", "12 coverings changed.")
+    expect warns_after(first, right)
+    quit(first)
+
+    second = open_print()
+    expect warns_after(second, "") and screen(second).contains("Order  Sun  Sea  Red  Sky  Navy")
+  })
+}
+
+test "a print still opens after r has gone against the stages that are done" with scenarios {
+  on_machine(() => {
+    first = open_with_sky_and_sun_done()
+    press(first, make_sky_gray + "r", "11 coverings changed. 1 can't change")
+    quit(first)
+    press(open_print(), "", "Sea can't cover Sky, which is already printed.")
+    expect saved_design().done == [0, 1]
+  })
+}
+
 type Visit =
   | paint
   | paint_over
@@ -802,6 +855,7 @@ type Visit =
   | clear
   | flip_cover(InkPair)
   | recolor(inks.Ink)
+  | cover_by_color(inks.Ink)
   | resize_block
   | change_ridge
   | record
@@ -828,6 +882,7 @@ fn keys_for(visit: Visit) -> Text {
     :flip_cover(:sun_over_sky) => "{on_inks}j \t\t"
     :flip_cover(:pine_over_sky) => "{on_inks}jjjjj \t\t"
     :recolor(ink) => "{on_inks}{"j".repeat(ink)}e\t\x15#808080\r\t\t"
+    :cover_by_color(ink) => "{on_inks}{"j".repeat(ink)}r\t\t"
     :resize_block => "\t\t+\t"
     :change_ridge => "\t\t[\t"
     :record => "\t\tcy\t"

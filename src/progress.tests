@@ -1,5 +1,6 @@
 // A member with a real block paints, carves and changes their mind, by the keys alone.
 import ./app { App }
+import ./color { Color }
 import ./design { Design }
 import ./design_file
 import ./grid { Grid }
@@ -86,6 +87,7 @@ type Action =
   | fill(Ink)
   | clear
   | flip_cover(Ink, Ink)
+  | recolor_and_cover(Ink, Color)
   | resize_block
   | change_ridge
   | undo
@@ -107,7 +109,7 @@ test "whatever the member does, the plan fits the block that they've really cut"
   for action in List.filled(done_at_first, Action.record) + actions {
     app.screen = match action {
       :box(_) | :fill(_) | :clear => :paint
-      :flip_cover(_, _) => :inks
+      :flip_cover(_, _) | :recolor_and_cover(_, _) => :inks
       else => :stages
     }
 
@@ -129,6 +131,10 @@ test "whatever the member does, the plan fits the block that they've really cut"
       :flip_cover(top, below) => {
         (app.top, app.below) = (top, below)
         _ = press(edit app, " ")
+      }
+      :recolor_and_cover(ink, color) => {
+        app.top = ink
+        _ = press(edit app, "e\t\x15{color.hex()}\rr")
       }
       :resize_block => _ = press(edit app, "+")
       :change_ridge => _ = press(edit app, "]]]")

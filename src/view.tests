@@ -58,7 +58,7 @@ test "the warning of old guides gives way to a failed save, a question or an ans
 }
 
 const keys: List<Text> = [" ", " ", " ", "\r", "\t", "\t", "\x1b[Z", "\x1b\x1b"]
-  + "hjklHJKL0159dnbopftxyuUe+-[]".char_list().map(key => "{key}")
+  + "hjklHJKL0159dnbopftxyuUer+-[]".char_list().map(key => "{key}")
 
 test "no keys break a screen of any size, and undo takes them all back" (
   choices: List<u8>,
