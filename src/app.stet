@@ -82,6 +82,9 @@ pub fn App.lift_pen(edit self) {
 
 // Sets the coverings of the ink on the left from its color, as one step of undo.
 pub fn App.cover_by_color(edit self) {
+  claim design.differs_only_around(old @top, old @work.design.value, @work.design.value)
+  claim @work.design.value == old @work.design.value or @work.after_undo() == old @work.design.value
+
   ink = @top
   var tally = Tally {}
   @work.change((edit design) => tally = design.cover_by_color(ink))

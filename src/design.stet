@@ -88,6 +88,29 @@ pub fn Design.draw(edit self, shape: Shape, paint: Paint) -> Size {
   skipped.size
 }
 
+// Nothing differs but coverings between this ink and another.
+pub spec fn differs_only_around(ink: Ink, was: Design, now: Design) -> Bool {
+  (now.picture, now.measures) == (was.picture, was.measures)
+    and now.shelf == was.shelf
+    and now.done == was.done
+    and every top: Ink, below: Ink {
+      (top == ink) != (below == ink)
+        or now.coverage.can_cover(top, below) == was.coverage.can_cover(top, below)
+    }
+}
+
+spec fn Design.ought_to_cover(self, top: Ink, below: Ink) -> Bool {
+  is_lighter = @shelf[top].color.lightness() > @shelf[below].color.lightness()
+  is_printed = any later in 0..@done.size { @done[later] == top and @done[..later].has(below) }
+  is_printed or not is_lighter
+}
+
+spec fn Design.follows_colors(self, coverage: Coverage, a: Ink, b: Ink) -> Bool {
+  a == b
+    or (coverage.can_cover(a, b) == @ought_to_cover(a, b)
+      and coverage.can_cover(b, a) == @ought_to_cover(b, a))
+}
+
 // Of the coverings that didn't follow the colors, how many were changed, and how many had to be
 // kept for the stages that are done.
 pub data Tally { changed: Size = 0, kept: Size = 0 }
@@ -95,21 +118,35 @@ pub data Tally { changed: Size = 0, kept: Size = 0 }
 // Between this ink and each other one, the darker covers the lighter, and equals cover each other.
 // But a done ink goes on covering those that it was printed over.
 pub fn Design.cover_by_color(edit self, ink: Ink) -> Tally {
+  claim differs_only_around(ink, old self, self)
+  claim every other: Ink { @follows_colors(@coverage, ink, other) }
+
+  // So the check of the done stages can't fail, whatever the colors.
+  claim never panics
+
   var coverage = @coverage, tally = Tally {}
   for other in 0..ink_count {
+    invariant every seen in 0..other { @follows_colors(coverage, ink, seen) }
+
     if other == ink { continue }
-    for (top, below) in [(ink, Ink(other)), (other, ink)] {
-      should_cover = @color_of(top).lightness() <= @color_of(below).lightness()
-      if coverage.can_cover(top, below) == should_cover { continue }
-      if progress.was_printed_over(@done, top, below) {
-        tally.kept += 1
-      } else {
-        coverage.set(top, below, should_cover)
-        tally.changed += 1
-      }
-    }
+    @set_by_color(ink, other, edit coverage, edit tally)
+    @set_by_color(other, ink, edit coverage, edit tally)
   }
 
   @coverage = coverage
   tally
+}
+
+fn Design.set_by_color(self, top: Ink, below: Ink, edit coverage: Coverage, edit tally: Tally) {
+  proved require if progress.was_printed_over(@done, top, below) { coverage.can_cover(top, below) }
+  claim coverage.can_cover(top, below) == @ought_to_cover(top, below)
+
+  should_cover = @color_of(top).lightness() <= @color_of(below).lightness()
+  if coverage.can_cover(top, below) == should_cover { return }
+  if progress.was_printed_over(@done, top, below) {
+    tally.kept += 1
+  } else {
+    coverage.set(top, below, should_cover)
+    tally.changed += 1
+  }
 }

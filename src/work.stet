@@ -41,7 +41,13 @@ pub fn Work.change(edit self, apply: fn(edit Design)) {
   @switch_to(Frozen.of(changed))
 }
 
+pub spec fn Work.after_undo(self) -> Design {
+  if @earlier.last() is some(previous) { previous.value } else { @design.value }
+}
+
 pub fn Work.undo(edit self) {
+  claim @design.value == (old self).after_undo()
+
   previous = @earlier.pop() else return
   @undone.push(@design)
   @switch_to(previous)
