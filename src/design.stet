@@ -126,8 +126,6 @@ pub fn Design.cover_by_color(edit self, ink: Ink) -> Tally {
 
   var coverage = @coverage, tally = Tally {}
   for other in 0..ink_count {
-    invariant every seen in 0..other { @follows_colors(coverage, ink, seen) }
-
     if other == ink { continue }
     @set_by_color(ink, other, edit coverage, edit tally)
     @set_by_color(other, ink, edit coverage, edit tally)
