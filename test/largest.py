@@ -1,8 +1,8 @@
 #!/usr/bin/env python3
 """Paints on the hardest design there is, and writes its guides before and after.
 
-It has nine inks that may go in any order, so every set of them is weighed at every stroke. Then
-every stage is recorded, and a box is drawn over the whole picture.
+It has nine inks that may go in any order, so every set of them is weighed at every stroke, and
+when r is undone. Then every stage is recorded, and a box is drawn over the whole picture.
 """
 import fcntl, json, os, pty, random, select, struct, subprocess, termios, time
 
@@ -34,6 +34,13 @@ try:
     wait_for(b"quit")
     os.write(ours, b"g")
     wait_for(b"Wrote")
+
+    start = time.monotonic()
+    os.write(ours, b"\tr")
+    wait_for(b"changed.")
+    print(f"{(time.monotonic() - start) * 1000:.0f} ms to set an ink's coverings")
+    os.write(ours, b"u\t\t")
+
     os.write(ours, b"0d ll")
     wait_for(b"out of date")
     os.write(ours, b"ub")
@@ -61,6 +68,7 @@ finally:
 with open("print/picture.json") as file:
     saved = json.load(file)
 assert saved["rows"] == ["." * STROKES + rows[0][STROKES:]] + rows[1:]
+assert [ink["covers"] for ink in saved["inks"]] == [ink["covers"] for ink in inks]
 assert sorted(saved["done"]) == list(range(1, 10))
 with open("print/guides.html") as file:
     assert file.read().count("<h1>") == 9
