@@ -1,10 +1,7 @@
 # Notes
 
 ## Open questions
-- **What should `r` do when the colors say that a done ink can't cover one done before it?** The ticket
-  doesn't mention done stages, and that cell has to stay "yes" (rules 2 and 9). We assume that `r`
-  keeps just those cells, sets the rest and says how many it kept, as a painting tool does. It could
-  refuse altogether instead.
+None.
 
 ## Rules that must always hold
 1. Anything carved away stays gone in every later stage.
@@ -32,7 +29,8 @@
   4 at first.
 - A guide is a page that a browser prints, one for each color, at the block's true size.
 - A raised square is too thin unless it's part of a solid square patch that's at least as wide as
-  the thinnest ridge. So specks and sharp tips count. They're a warning, and never stop a guide.
+  the thinnest ridge. So specks and sharp tips count, and a neck between two solid patches doesn't,
+  since both hold it. They're a warning, and never stop a guide.
 - On the screen, thin ridges are marked in pink. If an ink on the shelf looks like that pink, the
   marks take another bright color, which the legend shows.
 - On the screen, what's cut away is checkered in gray, or in tan or brown if the stage's ink is
