@@ -1099,3 +1099,103 @@ test "after c or C, every key but y closes the question, and does nothing else" 
     expect not program.terminal_output().contains("\x1b[?1049l")
   })
 }
+
+// Paints 36 black squares and waits for them to be saved. Returns the file as it was before.
+fn paint_the_box(program: HostProcess) -> Text {
+  wait(1s)
+  before = read_file("print/picture.json") else panic("nothing is saved")
+  program.type_text("9 LJ ")
+  wait(1s)
+  before
+}
+
+fn harbor_with_box() -> Design {
+  var painted = harbor.sketch()
+  for y in 15..=20 {
+    for x in 18..=23 { painted.set(x, y, 8) }
+  }
+
+  Design.new(painted)
+}
+
+test "g saves the picture again, once the file that replaced it is moved away" with scenarios {
+  on_machine(() => {
+    first = open_print()
+    before = paint_the_box(first)
+    first.type_text("\t\tcycy")
+    wait(1s)
+    write_file("print/picture.json", before)
+    press(first, "g", "No guides were written: another program has changed picture.json")
+    expect read_file("print/guides.html") is none
+
+    io.rename("print/picture.json", "print/theirs.json")
+    press(first, "g", "Wrote 6 guides")
+    expect saved_design() == Design { ..harbor_with_box(), done: [0, 1] }
+    quit(first)
+
+    second = open_print()
+    expect not warns_after(second, "")
+    expect screen(second).contains("Order  ✓Sky  ✓Sun  Sea  Red  Navy  Black")
+  })
+}
+
+test "a picture whose file was deleted is saved again, however the program stops" with scenarios {
+  (stop, exit_code) = each(stops)
+  on_machine(() => {
+    program = open_print()
+    _ = paint_the_box(program)
+    io.remove("print/picture.json")
+    stop.send_to(program)
+    expect program.wait_for_exit(10s) == exit_code and said_at_exit(program).is_empty()
+    power_loss()
+    expect saved_design() == harbor_with_box()
+  })
+}
+
+fn expect_to_be_printed(program: HostProcess, design: Design, reason: Str) {
+  expect program.wait_for_exit(10s) == 1
+  said = said_at_exit(program).replace("\r\n", "\n")
+  expect said.contains(design_file.encode(design))
+  expect said.contains("can't save picture.json, so it's printed above") and said.contains(reason)
+}
+
+test "a picture whose folder was deleted is printed at the end" with scenarios {
+  on_machine(() => {
+    program = open_print()
+    _ = paint_the_box(program)
+    io.remove_tree("print")
+    program.type_text("q")
+    expect_to_be_printed(program, harbor_with_box(), "no such file or folder")
+  })
+}
+
+test "a picture whose file was replaced or cut short is printed at the end" with scenarios {
+  (is_cut_short, reason) = each((false, "another program has changed"), (true, "is damaged"))
+  on_machine(() => {
+    program = open_print()
+    before = paint_the_box(program)
+    theirs = if is_cut_short { Text(before.first_bytes(100)) } else { before }
+    write_file("print/picture.json", theirs)
+    program.type_text("q")
+    expect_to_be_printed(program, harbor_with_box(), reason)
+    expect read_file("print/picture.json") == theirs
+  })
+}
+
+test "nothing is written or said at the end, if the file holds the design" with scenarios {
+  has_failed = each(false, true)
+  on_machine(() => {
+    // A save would take the extra line away.
+    text = design_file.encode(harbor_with_box()) + "\n"
+    write_file("print/picture.json", text)
+    program = open_print()
+    if has_failed {
+      set_disk_fault(:full)
+      press(program, "xy", "Not saved")
+      program.type_text("u")
+    }
+
+    quit(program)
+    expect said_at_exit(program).is_empty() and read_file("print/picture.json") == text
+  })
+}
