@@ -109,9 +109,10 @@ fn autosave(edit state: State, path: Path) {
 fn save_at_exit(edit state: State, path: Path) {
   proved require not state.app.easel.is_pen_down()
 
-  // Changes that aren't saved yet are either saved now, or printed.
-  claim if succeeds and (old state).saved != (old state).app.work.design {
+  // The design is saved now, or seen to be in the file, or else printed.
+  claim if succeeds {
     folder.save(design: old state.app.work.design.value) returned _
+      or (last folder.load returned found and found == old state.app.work.design.value)
   }
 
   claim if fails {

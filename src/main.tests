@@ -395,8 +395,11 @@ type Meddlings = List<Meddling> where it.size <= 10
 // The other program might be an editor, a restore from a backup or a folder that's synced.
 test "what another program puts in the folder is kept, and so is the member's picture" (
   events: Meddlings,
+  paints_last: Bool,
+  way: u8,
 ) with scenarios {
   set_time_limit(120s)
+  (stop, usual_exit_code) = stops[way % stops.size]
   on_machine(() => {
     program = open_print()
     wait(1s)
@@ -404,7 +407,7 @@ test "what another program puts in the folder is kept, and so is the member's pi
     program.type_text(paint_a_square)
     wait(1s)
     var row = "4", theirs: Text? = none
-    for event in events + [Meddling.paint] {
+    for event in if paints_last { events + [Meddling.paint] } else { events } {
       match event {
         :paint => {
           program.type_text("l  ")
@@ -414,6 +417,7 @@ test "what another program puts in the folder is kept, and so is the member's pi
           // Nothing is promised of a change that lands between a write's look and its rename.
           program.type_text("g")
           wait(30ms)
+          expect read_file("print/picture.json") is not none
         }
         :pause => wait(300ms)
         :put_picture(ink) => theirs = design_file.encode(Design.new(sketch(["{ink}"])))
@@ -431,10 +435,12 @@ test "what another program puts in the folder is kept, and so is the member's pi
       }
     }
 
-    program.type_text("q")
+    // A signal would overtake keys that haven't been read.
+    if stop is :signal(_) { wait(30ms) }
+    stop.send_to(program)
     exit_code = program.wait_for_exit(1s)
     if theirs is none {
-      expect exit_code == 0 and saved_picture() == sketch([row])
+      expect exit_code == usual_exit_code and saved_picture() == sketch([row])
     } else {
       expect read_file("print/picture.json") == theirs
       expect read_file("print/guides.html") == "their guides"
