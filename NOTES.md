@@ -12,7 +12,8 @@ None.
 4. A carving guide is the exact mirror image of what its stage will print.
 5. After the last stage, the paper shows the picture that I painted.
 6. Every ridge that's too thin is marked, and nothing else is.
-7. What I paint is lost only when I drop it, undo it or agree to clear it, or else I'm told.
+7. What I paint is lost only when I drop it, undo it or agree to clear it, or else I'm told. Unless
+   the program is killed, when it ends my design is in picture.json, or it's printed and I'm told.
 8. Guides that don't match my design never pass for current ones, and current ones are never called
    old.
 9. Until I take it back, a done stage never changes: not its place, its ink, its raised squares or
@@ -91,6 +92,11 @@ None.
   ink done before it, or a done stage with nothing raised.
 - If another program changes picture.json while the print is open, saving and `g` fail, and say so,
   until that file is moved away.
+- If picture.json is missing when `g` writes guides or the program stops, the design is saved there
+  again. If that fails, `g` writes no guides. A folder that's gone isn't made again.
+- Stopping always reads picture.json. If it holds the design, nothing is written or said, unless a save
+  has failed and the disk still can't sync the file. If it holds something that this window didn't put
+  there, or can't be read, it's left alone, and that counts as a failed last save.
 - guides.html only changes when `g` writes it.
 - Every screen warns while guides.html differs from what `g` would write, or can't be read, or is
   there though the picture is blank or can't be printed. The warning gives way to a failed save, a

@@ -1,4 +1,5 @@
 // The folder in which a print is kept.
+import file_details
 import io
 import ./design { Design }
 import ./design_file
@@ -29,16 +30,24 @@ pub fn reserve(folder: Path) -> io.Lock {
 
 fn design_path(folder: Path) -> Path { "{folder}/picture.json" }
 
+fn unreadable(cause: io.Error) -> Failure { Failure { message: "can't read the picture: {cause}" } }
+
 // Returns none if nothing has been saved there.
 pub fn load(folder: Path) -> Design? {
   // Only a file that's missing counts as no picture, since a new one would be saved over it.
-  claim if succeeds and result is none { io.read failed io.Error { reason: :missing, .. } }
+  claim if succeeds and result is none {
+    file_details.open_regular_file failed io.Error { reason: :missing, .. }
+  }
+
   claim if succeeds { design_file.decode never failed }
 
-  contents = io.read(design_path(folder)) catch e {
+  // Reading a named pipe could wait forever.
+  file = file_details.open_regular_file(design_path(folder)) catch e {
     if e.reason is :missing { return none }
-    fail Failure { message: "can't read the picture: {e}" }
+    fail unreadable(e)
   }
+
+  contents = file.read_all() catch e { fail unreadable(e) }
 
   design_file.decode(contents) catch e { fail Failure { message: "picture.json is damaged: {e}" } }
 }
@@ -51,6 +60,14 @@ pub fn save(folder: Path, design: Design) {
   }
 
   io.save(design_path(folder), design_file.encode(design))
+}
+
+// Makes sure that what picture.json holds would survive a power cut.
+pub fn sync(folder: Path) {
+  claim if succeeds { io.sync returned _ and io.sync_parent returned _ }
+
+  io.sync(design_path(folder))
+  io.sync_parent(design_path(folder))
 }
 
 pub fn guides_path(folder: Path) -> Path { "{folder}/guides.html" }

@@ -36,6 +36,7 @@ claim never uses files except [
   folder.reserve,
   folder.load,
   folder.save,
+  folder.sync,
   folder.load_guides,
   folder.save_guides,
 ]
@@ -46,7 +47,8 @@ const save_interval = 250ms
 
 type State {
   app: App,
-  // The design that the folder is known to hold.
+  // The design that was last loaded or saved, unless a save has failed since. Another program may
+  // have changed the file after that.
   saved: Frozen<Design>?,
   // The design that this window last loaded or saved, and any that it has tried to save since.
   own: List<Frozen<Design>>,
@@ -62,12 +64,18 @@ fn State.may_replace(self, found: Design?) -> Bool {
 }
 
 // The lock doesn't stop an editor from changing the file, or another folder from taking the name.
-fn State.check_folder(self, path: Path) {
-  claim if succeeds { last folder.load returned found and @may_replace(found) }
+// Returns what the file holds.
+fn State.check_folder(self, path: Path) -> Design? {
+  claim if succeeds {
+    last folder.load returned found and @may_replace(found) and result == found
+  }
 
-  if not @may_replace(folder.load(path)) {
+  found = folder.load(path)
+  if not @may_replace(found) {
     fail Failure { message: "another program has changed picture.json" }
   }
+
+  found
 }
 
 fn State.save(edit self, path: Path) {
@@ -84,7 +92,7 @@ fn State.save(edit self, path: Path) {
 
   // A save that fails may have replaced the file all the same.
   @saved = none
-  @check_folder(path)
+  _ = @check_folder(path)
   @own.push_unique(@app.work.design)
   folder.save(path, @app.work.design.value)
   (@saved, @own) = (@app.work.design, [@app.work.design])
@@ -115,14 +123,30 @@ fn save_at_exit(edit state: State, path: Path) {
       or (last folder.load returned found and found == old state.app.work.design.value)
   }
 
+  // Changes that aren't saved yet reach the disk.
+  claim if succeeds and (old state).saved != (old state).app.work.design {
+    folder.save returned _ or folder.sync returned _
+  }
+
+  // Nothing is written to a file that holds the design.
+  claim before folder.save(_, saved) {
+    any folder.load returned found { found != saved }
+  }
+
   claim if fails {
     any Console.print(text) returned _ {
       text == design_file.encode(old state.app.work.design.value)
     }
   }
 
-  if not state.has_changes() { return }
-  state.save(path) catch e {
+  {
+    if folder.load(path) != state.app.work.design.value {
+      state.save(path)
+    } else if state.has_changes() {
+      // A save that failed may have replaced the file, and not reached the disk.
+      folder.sync(path)
+    }
+  } catch e {
     Console.print(design_file.encode(state.app.work.design.value))
     fail Failure { message: "can't save picture.json, so it's printed above: {e}" }
   }
@@ -155,6 +179,11 @@ fn write_guides(edit state: State, path: Path) -> Text {
   // No guides are written while the screen shows a stroke or a shape that they'd leave out.
   claim before folder.save_guides(_, _, _) { not (old state).app.easel.is_drawing() }
 
+  // Nor are any written without a picture beside them.
+  claim before folder.save_guides(_, _, _) {
+    folder.save returned _ or (last folder.load returned found and found is not none)
+  }
+
   // A write that fails may have replaced the file all the same, so it's read back either way.
   claim after folder.save_guides(_, _, _) returned _ { folder.load_guides called }
   claim after folder.save_guides(_, _, _) failed { folder.load_guides called }
@@ -166,7 +195,7 @@ fn write_guides(edit state: State, path: Path) -> Text {
     :printable([]) => "No guides were written, because the picture is blank."
     :printable(steps) => {
       {
-        state.check_folder(path)
+        if state.check_folder(path) is none { state.save(path) }
         folder.save_guides(path, work.design.value, steps) catch e {
           state.reload_guides(path)
           fail e

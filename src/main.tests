@@ -1205,3 +1205,34 @@ test "nothing is written or said at the end, if the file holds the design" with 
     expect said_at_exit(program).is_empty() and read_file("print/picture.json") == text
   })
 }
+
+test "a save that failed at its last sync is finished at the end, or else printed" with scenarios {
+  has_recovered = each(false, true)
+  on_machine(() => {
+    program = open_print()
+    wait(1s)
+    set_disk_fault(:error_after(1))
+    press(program, "9 LJ ", "Not saved")
+    expect saved_design() == harbor_with_box()
+    if has_recovered { set_disk_fault(:ok) }
+    program.type_text("q")
+    if not has_recovered { return expect_to_be_printed(program, harbor_with_box(), "") }
+    expect program.wait_for_exit(1s) == 0
+    power_loss()
+    expect saved_design() == harbor_with_box()
+  })
+}
+
+test "g writes no guides if the picture is missing, and can't be saved again" with scenarios {
+  on_machine(() => {
+    program = open_print()
+    _ = paint_the_box(program)
+    io.remove("print/picture.json")
+    set_disk_fault(:full)
+    press(program, "g", "No guides were written")
+    press(program, "", "Not saved")
+    set_disk_fault(:ok)
+    wait(1s)
+    expect saved_design() == harbor_with_box() and read_file("print/guides.html") is none
+  })
+}
