@@ -1236,3 +1236,44 @@ test "g writes no guides if the picture is missing, and can't be saved again" wi
     expect saved_design() == harbor_with_box() and read_file("print/guides.html") is none
   })
 }
+
+const escape = "\x1b"
+
+fn alt(key: Str) -> Text { escape + key }
+
+test "Alt-Backspace doesn't close an ink's form" with scenarios {
+  on_machine(() => {
+    program = open_print()
+    _ = paint_the_box(program)
+    program.type_text("\te" + alt("\x7f"))
+    wait(100ms)
+    expect screen(program).contains("Esc cancel")
+    program.type_text("\x15Blue\r")
+    quit(program)
+    expect saved_design().shelf[0].name == "Blue" and saved_picture() == harbor_with_box().picture
+  })
+}
+
+test "Alt with a key keeps a stroke, and Esc alone drops it" with scenarios {
+  (keys, squares) = each((alt("f") + alt("u") + alt("q"), 6), (escape, 0))
+  on_machine(() => {
+    program = open_print()
+    program.type_text("9d lllll" + keys)
+    wait(100ms)
+    expect screen(program).contains("Space lifts the pen.") == (squares > 0)
+    quit(program)
+    expect saved_picture().count(8) == squares
+  })
+}
+
+test "Alt-Y doesn't clear the picture" with scenarios {
+  on_machine(() => {
+    program = open_print()
+    press(program, "x", question)
+    program.type_text(alt("y"))
+    wait(100ms)
+    expect not screen(program).contains(question)
+    quit(program)
+    expect saved_picture() == harbor.sketch()
+  })
+}
