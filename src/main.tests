@@ -1277,3 +1277,56 @@ test "Alt-Y doesn't clear the picture" with scenarios {
     expect saved_picture() == harbor.sketch()
   })
 }
+
+// Terminals put Esc before the key, or else number the modifier. Two Escs together are just that.
+const every_alt_key: List<Text> = (
+  List.filled_by(128, code => "{Char(u8(code))}")
+    + ["é", right, down, sessions.shift_tab, "\x1b[3~", "\x1bOA"]
+)
+    .filter(key => key != escape)
+    .map(key => alt(key))
+  + ["\x1b[1;3B", "\x1b[1;3C", "\x1b[1;4D", "\x1b[3;3~"]
+
+test "outside a form, Alt with any key closes a question, and does nothing else" with scenarios {
+  set_time_limit(120s)
+  (keys, asking) = each(
+    (start_a_stroke, ""),
+    (start_a_stroke, "x"),
+    ("9 lj " + start_a_box + "\tjg", ""),
+    ("\t\tl", ""),
+    ("\t\t", "c"),
+    ("\t\tcy", "C"),
+  )
+  on_machine(() => {
+    program = open_print()
+    program.type_text(keys)
+    wait(1s)
+    (before, design) = (cells_of(frame_of(program)), saved_design())
+    for key in every_alt_key {
+      program.type_text(asking + key)
+      wait(100ms)
+      expect cells_of(frame_of(program)) == before and program.exit_code() is none
+    }
+
+    expect saved_design() == design and read_file("print/guides.html") is none
+    expect not program.terminal_output().contains("\x1b[?1049l")
+  })
+}
+
+test "in a form, Alt with any key at most edits the text, and types nothing" with scenarios {
+  set_time_limit(120s)
+  on_machine(() => {
+    program = open_print()
+    press(program, "\te", "Esc cancel")
+    for key in every_alt_key {
+      // The dot shows that the name still has the focus.
+      program.type_text("\x05\x15Blue" + key)
+      wait(100ms)
+      program.type_text("\x05.")
+      wait(10ms)
+      expect ["Blue.", "."].any(name => screen(program).contains("Name   {name} "))
+    }
+
+    expect saved_design() == Design.new(harbor.sketch()) and program.exit_code() is none
+  })
+}
