@@ -1,7 +1,8 @@
 # Notes
 
 ## Open questions
-None.
+- **Should Alt-Esc do nothing too?** A terminal sends it as two Escs, just as it does a quick double
+  press. We take those as Esc, so they drop a stroke or close a form.
 
 ## Rules that must always hold
 1. Anything carved away stays gone in every later stage.
@@ -71,6 +72,8 @@ None.
 - `x` asks before it clears a picture that isn't blank. `y` clears it, and `u` brings it back. Ctrl-C
   and signals stop the program, and keep it. Any other key, even `q` or Ctrl-Z, only closes the
   question. A stroke or a shape that's under way isn't cleared.
+- Alt with a key is neither Esc nor that key, even for Ctrl-C and Ctrl-Z. It closes a question, and may
+  edit a form's text. Otherwise it does nothing, and doesn't even take the last key's answer away.
 - On Stages, `c` shows the first stage that isn't done and asks to record it, and `C` asks to take
   back the last done one. They're answered as `x` is, and either `y` empties the undo and redo history.
 - `c` refuses if there's no plan, no stage is left or the guides are out of date, and gives the first

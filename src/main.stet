@@ -217,7 +217,7 @@ fn screen_options() -> ui.Options {
     else => :ansi256
   }
 
-  ui.Options { palette, uses_mouse: false, uses_alt: false }
+  ui.Options { palette, uses_mouse: false }
 }
 
 // Takes over the terminal, runs the view until it ends, and then puts the terminal back. Also

@@ -26,7 +26,11 @@ test "arrows move the cursor, and 0 paints bare paper" {
 }
 
 test "Esc or u drops a shape that isn't finished" {
-  expect painted_by(each("   ll\x1b ", "   llu ")) == sketch(["0"])
+  var app = app_with([])
+  _ = press(edit app, "{home}   ll" + each("\x1b", "u"))
+  expect not app.easel.is_drawing()
+  _ = press(edit app, " ")
+  expect app.work.design.picture == sketch(["0"])
 }
 
 test "clearing the picture can be undone and redone" {

@@ -24,7 +24,7 @@ pub fn harbor_with(done: [Ink]) -> App { App.new(Design { ..Design.new(harbor.sk
 pub fn frame_after(edit app: App, keys: Str, size: (Int, Int) = (80, 24)) -> Frame {
   var session = ui.Session.new(size)
   _ = session.render((edit provider) => with ui.View = edit provider { view.show(edit app) })
-  session.send_keys(keys, uses_alt: false)
+  session.send_keys(keys)
   session.render((edit provider) => with ui.View = edit provider { view.show(edit app) })
 }
 

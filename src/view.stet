@@ -21,6 +21,9 @@ const old_guides_once_begun =
 // The caller handles g, which needs the disk.
 pub fn show(edit app: App) {
   ui.intercept_keys(event => {
+    // Alt with a key may close a question or edit a form's text, and otherwise does nothing.
+    if event is :key(_, mods) and mods.has_alt and app.question is none { return app.form is none }
+
     // That notice offers Esc on every screen.
     if app.notice == finish_the_shape and event is :key(:escape, :plain) { app.easel.cancel() }
     app.notice.clear()
