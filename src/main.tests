@@ -1,4 +1,5 @@
 // These tests run the real main on a simulated machine, where waiting takes no time.
+import file_details
 import extra/tui
 import server/scenarios {
   HostProcess, becomes_true, holds, power_loss, read_file, run_command, set_disk_fault,
@@ -1328,5 +1329,28 @@ test "in a form, Alt with any key at most edits the text, and types nothing" wit
     }
 
     expect saved_design() == Design.new(harbor.sketch()) and program.exit_code() is none
+  })
+}
+
+const would_replace = "No guides were written: a link makes guides.html and picture.json one file"
+
+test "g doesn't write over the picture through a link, whichever way it points" with scenarios {
+  is_reversed = each(false, true)
+  on_machine(() => {
+    first = open_print()
+    _ = paint_the_box(first)
+    quit(first)
+    if is_reversed {
+      io.rename("print/picture.json", "print/guides.html")
+      file_details.make_symlink("guides.html", "print/picture.json")
+    } else {
+      file_details.make_symlink("picture.json", "print/guides.html")
+    }
+
+    second = open_print()
+    press(second, "g", would_replace)
+    quit(second)
+    press(open_print(), "", "Order  Sky  Sun  Sea  Red  Navy  Black")
+    expect folder.load("print") == harbor_with_box()
   })
 }
