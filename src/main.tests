@@ -1,5 +1,6 @@
 // These tests run the real main on a simulated machine, where waiting takes no time.
 import file_details
+import system
 import extra/tui
 import server/scenarios {
   HostProcess, becomes_true, holds, power_loss, read_file, run_command, set_disk_fault,
@@ -1352,5 +1353,67 @@ test "g doesn't write over the picture through a link, whichever way it points" 
     quit(second)
     press(open_print(), "", "Order  Sky  Sun  Sea  Red  Navy  Black")
     expect folder.load("print") == harbor_with_box()
+  })
+}
+
+const linked_names = ["picture.json", "guides.html", "other"]
+
+// `targets` says which name each one links to, or gives its own if it's no link. A loop has no end.
+fn end_of_links(targets: [Int], from: Int) -> Int? {
+  end = targets[targets[from]]
+  if targets[end] == end { end } else { none }
+}
+
+test "however the names are linked, g keeps the picture, and writes any guides that it can"
+    with scenarios {
+  set_time_limit(120s)
+  targets = [each(0..3), each(0..3), each(0..3)]
+  (is_deleted, ignores_case) = (each(false, true), each(false, true))
+  picture_at = end_of_links(targets, 0) else return
+  guides_at = end_of_links(targets, 1)
+  on_machine(() => {
+    scenarios.main_host().edit_disk(disk => { disk.ignores_case = ignores_case })
+    write_file("print/{linked_names[picture_at]}", design_file.encode(harbor_with_box()))
+    for at, target in targets {
+      name = if ignores_case {
+        linked_names[target].upper_ascii()
+      } else {
+        Text(linked_names[target])
+      }
+
+      if target != at {
+        file_details.make_symlink(
+          system.any_path(name),
+          system.any_path("print/{linked_names[at]}"),
+        )
+      }
+    }
+
+    program = open_print()
+    if is_deleted { io.remove("print/{linked_names[picture_at]}") }
+    press(
+      program,
+      "g",
+      if guides_at == picture_at {
+        would_replace
+      } else if guides_at is none {
+        "No guides were written"
+      } else {
+        "Wrote 6 guides"
+      },
+    )
+    expect folder.load("print") == harbor_with_box()
+    quit(program)
+  })
+}
+
+// Saving gives the name a new file, and leaves the old one to its other names.
+test "a hard link to the picture doesn't stop g" with scenarios {
+  on_machine(() => {
+    program = open_print()
+    _ = paint_the_box(program)
+    file_details.make_hard_link("print/picture.json", "print/guides.html")
+    press(program, "g", "Wrote 6 guides")
+    expect folder.load("print") == harbor_with_box() and guide_count() == 6
   })
 }
