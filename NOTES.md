@@ -100,7 +100,8 @@
 - Stopping always reads picture.json. If it holds the design, nothing is written or said, unless a save
   has failed and the disk still can't sync the file. If it holds something that this window didn't put
   there, or can't be read, it's left alone, and that counts as a failed last save.
-- guides.html only changes when `g` writes it.
+- guides.html only changes when `g` writes it. If symbolic links make it and picture.json one file, `g`
+  writes no guides, and says why. A hard link doesn't stop it, since the picture isn't replaced.
 - Every screen warns while guides.html differs from what `g` would write, or can't be read, or is
   there though the picture is blank or can't be printed. The warning gives way to a failed save, a
   question or a key's answer. The file is read at opening and after `g` tries to write it, so another

@@ -90,5 +90,9 @@ pub fn load_guides(folder: Path) -> GuidesFile {
 pub fn save_guides(folder: Path, design: Design, steps: [Step]) {
   proved require plan.make(design) is :printable(planned) and planned == steps
 
+  if io.is_within(guides_path(folder), design_path(folder)) {
+    fail Failure { message: "a link makes guides.html and picture.json one file" }
+  }
+
   io.save(guides_path(folder), guides.document(design, steps).text())
 }
