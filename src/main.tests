@@ -1417,3 +1417,23 @@ test "a hard link to the picture doesn't stop g" with scenarios {
     expect folder.load("print") == harbor_with_box() and guide_count() == 6
   })
 }
+
+const cant_record = "Can't record it: the guides are out of date, and you may have cut from them."
+
+test "c goes by guides that were put back while the print was open" with scenarios {
+  on_machine(() => {
+    program = open_print()
+    press(program, "g", "Wrote 5 guides")
+    io.copy_file("print/guides.html", "first.html")
+    press(program, "\tl g", "Wrote 5 guides")
+    io.copy_file("print/guides.html", "second.html")
+
+    io.copy_file("first.html", "print/guides.html")
+    press(program, "\tc", cant_record)
+    expect warns_after(program, "y") and saved_design().done.is_empty()
+
+    io.copy_file("second.html", "print/guides.html")
+    press(program, "c", "Is stage 1, Sun, cut and printed? y records it.")
+    expect not warns_after(program, "y") and saved_design().done == [1]
+  })
+}
