@@ -1437,3 +1437,38 @@ test "c goes by guides that were put back while the print was open" with scenari
     expect not warns_after(program, "y") and saved_design().done == [1]
   })
 }
+
+type Swap = visit(Visit) | put_earlier(u8) | put(Stored) | put_unreadable
+type Swaps = List<Swap> where it.size <= 6
+
+test "c records exactly when the folder's guides aren't old, whoever last changed them" (
+  swaps: Swaps,
+) with scenarios {
+  set_time_limit(120s)
+  on_machine(() => {
+    program = open_print()
+    var pages = List<Text>()
+    for swap in [Swap.visit(:write), :visit(:paint)] + swaps {
+      if swap is not :visit(_) { io.remove("print/guides.html") }
+      match swap {
+        // These would need a box or a stroke to be under way.
+        :visit(:move_pen | :start_box) | :put(:nothing) => {}
+        :visit(visit) => program.type_text(keys_for(visit))
+        :put_earlier(which) => write_file("print/guides.html", pages[which % pages.size])
+        :put(:other_text) => write_file("print/guides.html", "their guides")
+        :put(:cut_short) => write_file("print/guides.html", pages[0].trim_suffix(">"))
+        :put_unreadable => io.make_folders("print/guides.html")
+      }
+
+      wait(300ms)
+      design = saved_design()
+      if guides_for(design) is some(page) { pages.push_unique(page) }
+      is_old = io.exists("print/guides.html")
+        and (guides_for(design) is none or read_file("print/guides.html") != guides_for(design))
+      has_stage_left = plan.make(design) is :printable(steps) and steps.size > design.done.size
+      expect warns_after(program, "\t\tcy") == is_old
+      expect (saved_design().done != design.done) == (has_stage_left and not is_old)
+      program.type_text("\t")
+    }
+  })
+}
