@@ -23,6 +23,7 @@
     painted.
 11. `r` changes only coverings between the ink on the left and another ink.
 12. One `u` puts back all that one `r` changed.
+13. Nothing is recorded if the folder's guides were out of date when I pressed `c`.
 
 ## Other rules
 - A picture is 36 by 30 squares in up to nine inks, so that there's a key for each ink, and the
@@ -104,8 +105,8 @@
   writes no guides, and says why. A hard link doesn't stop it, since the picture isn't replaced.
 - Every screen warns while guides.html differs from what `g` would write, or can't be read, or is
   there though the picture is blank or can't be printed. The warning gives way to a failed save, a
-  question or a key's answer. The file is read at opening and after `g` tries to write it, so another
-  program's change isn't noticed until then.
+  question or a key's answer. The file is read at opening, after `g` tries to write it, and at each `c`
+  on Stages, even one that refuses. Another program's change isn't noticed until then.
 - A stroke makes the guides old while its pen is down. An unfinished shape doesn't.
 - While any stage is done, the warning says that new guides will fit the stages that are done.
 - Colors are sent even under NO_COLOR, since they are the picture.

@@ -110,7 +110,12 @@ pub fn App.ask_to_clear(edit self) {
   }
 }
 
-pub fn App.ask_to_record(edit self) {
+// `file` is guides.html as it is now, since another program may have changed it.
+pub fn App.ask_to_record(edit self, take file: GuidesFile) {
+  claim @guides.file == old file and @guides.design == @work.design
+  claim if @guides.are_old { @question == old @question }
+
+  @guides = KeptGuides.new(file, @work)
   if @work.plan.value is not :printable(_) {
     @notice = "Nothing can be recorded, because there's no plan for these colors."
     return

@@ -230,7 +230,7 @@ fn run_on_screen(edit state: State, path: Path) -> (ui.Ending, unix.SignalKind?)
       (edit draft, edit provider) => with ui.View = edit provider {
         // This comes first, so that a warning that it clears isn't drawn.
         autosave(edit draft, path)
-        view.show(edit draft.app)
+        view.show(edit draft.app, () => folder.load_guides(path))
         if ui.is_pressed(:char('g')) {
           draft.app.lift_pen()
           draft.app.notice = write_guides(edit draft, path)

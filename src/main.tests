@@ -1425,7 +1425,8 @@ test "c goes by guides that were put back while the print was open" with scenari
     program = open_print()
     press(program, "g", "Wrote 5 guides")
     io.copy_file("print/guides.html", "first.html")
-    press(program, "\tl g", "Wrote 5 guides")
+    expect warns_after(program, "\tl ")
+    press(program, "g", "Wrote 5 guides")
     io.copy_file("print/guides.html", "second.html")
 
     io.copy_file("first.html", "print/guides.html")

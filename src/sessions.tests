@@ -22,10 +22,16 @@ pub fn app_with(rows: [Str], done: [Ink] = []) -> App {
 pub fn harbor_with(done: [Ink]) -> App { App.new(Design { ..Design.new(harbor.sketch()), done }) }
 
 pub fn frame_after(edit app: App, keys: Str, size: (Int, Int) = (80, 24)) -> Frame {
+  guides = app.guides.file
   var session = ui.Session.new(size)
-  _ = session.render((edit provider) => with ui.View = edit provider { view.show(edit app) })
+  _ = session.render((edit provider) => with ui.View = edit provider {
+    view.show(edit app, () => guides)
+  })
+
   session.send_keys(keys)
-  session.render((edit provider) => with ui.View = edit provider { view.show(edit app) })
+  session.render((edit provider) => with ui.View = edit provider {
+    view.show(edit app, () => guides)
+  })
 }
 
 // Types the keys, and returns the text on the screen.

@@ -4,6 +4,7 @@ import extra/tui { Run, Style }
 import ./app { App, Question, Screen, finish_the_shape }
 import ./design { Design }
 import ./inks_screen
+import ./kept_guides { GuidesFile }
 import ./paint_screen
 import ./picture
 import ./stages_screen
@@ -18,8 +19,8 @@ const old_guides = "The guides are out of date. New ones may not fit a block tha
 const old_guides_once_begun =
   "The guides are out of date. New ones will fit the stages that are done."
 
-// The caller handles g, which needs the disk.
-pub fn show(edit app: App) {
+// The caller handles g, which needs the disk, and reads the guides for c.
+pub fn show(edit app: App, load_guides: fn() -> GuidesFile) {
   ui.intercept_keys(event => {
     // Alt with a key may close a question or edit a form's text, and otherwise does nothing.
     if event is :key(_, mods) and mods.has_alt and app.question is none { return app.form is none }
@@ -47,7 +48,7 @@ pub fn show(edit app: App) {
     ui.component(app.screen.name, () => match app.screen {
       :paint => paint_screen.show(edit app)
       :inks => inks_screen.show(edit app)
-      :stages => stages_screen.show(edit app)
+      :stages => stages_screen.show(edit app, load_guides)
     })
 
     if crowded_out(app) is some(notice) {
