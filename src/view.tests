@@ -1,3 +1,5 @@
+import ./guides
+import ./inks { Ink }
 import ./sessions { app_with, frame_after, press }
 import ./sketches { sketch }
 
@@ -138,4 +140,54 @@ test "a question about a stage fits, with a long name and a failed save" {
   line = press(edit app, sessions.shift_tab + key).lines()[23].trim()
   expect line.contains(start) and line.ends_with(end)
   expect line.starts_with("Not saved") != app.save_problem.is_empty()
+}
+
+fn rename(edit app: App, ink: Ink, name: Str) {
+  app.work.change((edit design) => design.shelf[ink].name = name)
+}
+
+test "a stage's instruction gives the numbers of inks whose names don't fit" {
+  var app = sessions.harbor_with([])
+  rename(edit app, 1, "Caligo Safe Wash Diarylide Yellow")
+  rename(edit app, 3, "Caligo Safe Wash Phthalo Blue")
+  expect press(edit app, "\t\tl")
+    .contains("Cut away what stays Sky, then print Caligo Safe Wash Diarylide Yellow.")
+  expect press(edit app, "l")
+    .contains("Cut away what stays 2 Caligo Safe Wash Dia…, then print 4 Caligo Safe Wash Pht….")
+
+  :printable(steps) = app.work.plan.value else panic("it can't be printed")
+  expect guides.document(app.work.design.value, steps)
+    .text()
+    .contains(
+      "Cut away what stays Caligo Safe Wash Diarylide Yellow, then print Caligo Safe Wash Phthalo Blue."
+    )
+}
+
+test "every screen tells apart two long names, of which one can't cover the other" {
+  var app = sessions.harbor_with([0, 1, 3])
+  rename(edit app, 2, "Caligo Safe Wash Relief Ochre")
+  rename(edit app, 3, "Caligo Safe Wash Relief Blue")
+  screen = press(edit app, "H3  " + each("", "\t", "\t\t"))
+  line = screen.lines().first_where(line => line.contains("can't cover")) else panic("none")
+  expect line.trim().starts_with("3 Caligo Safe ") and line.contains("… can't cover 4 Caligo Safe ")
+  expect line.trim().ends_with("…, which is already printed.")
+}
+
+test "a ring of nine long names shows every step, and its advice" {
+  var app = App { ..app_with(["012345678"]), screen: :stages }
+  for ink in 0..9 {
+    rename(edit app, ink, "Caligo Safe Wash Relief {app.work.design.name_of(ink)}")
+  }
+
+  ring: List<(Ink, Ink)> = List.filled_by(9, ink => (Ink(ink), Ink((ink + 1) % 9)))
+  app.work.change((edit design) => design.coverage = sketches.coverage_without(ring))
+  screen = press(edit app, "")
+  for (top, below) in ring {
+    next = "{below + 1} Calig…"
+    expect screen.contains(
+      "{top + 1} Calig… can't cover {next}, so it has to be printed before {next}."
+    )
+  }
+
+  expect screen.words().list().join(" ").contains("let one cover the next. C take back")
 }
