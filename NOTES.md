@@ -3,6 +3,9 @@
 ## Open questions
 - **Should Alt-Esc do nothing too?** A terminal sends it as two Escs, just as it does a quick double
   press. We take those as Esc, so they drop a stroke or close a form.
+- **What if two inks' whole names look the same?** The form refuses a repeated name, but a picture.json
+  that's edited by hand may have one, and two names may differ only by an invisible character. Rule 14
+  then calls for their numbers, but sentences that fit are to stay as they are. We leave them.
 
 ## Rules that must always hold
 1. Anything carved away stays gone in every later stage.
@@ -24,6 +27,7 @@
 11. `r` changes only coverings between the ink on the left and another ink.
 12. One `u` puts back all that one `r` changed.
 13. Nothing is recorded if the folder's guides were out of date when I pressed `c`.
+14. At 80 by 24, I can tell which ink each sentence means, whatever the names.
 
 ## Other rules
 - A picture is 36 by 30 squares in up to nine inks, so that there's a key for each ink, and the
@@ -58,6 +62,10 @@
   done ink, and the lowest-numbered ink that can't cover it. That comes before any ring.
 - An explanation names one shortest ring of inks. Once that's mended, another may show.
 - The form for an ink refuses a blank name, or one that another ink has. Names have no limit.
+- In a sentence that doesn't fit its row, the longest names are cut to one width, the greatest that
+  fits. Lists, the order and the picture's title aren't sentences, and shorten names in their own ways.
+- A ring's steps wrap, with whole names, if they and the advice all fit on the screen. Otherwise each
+  step is fitted into one row.
 - The design is saved in picture.json a quarter of a second after a change, and however the program
   is told to stop. If the last save fails, the file's text is printed instead, and the exit code is 1.
 - Ctrl-C and other requests to stop are ignored during the last save, so only `kill -9` ends one

@@ -1,6 +1,5 @@
 // Explains why a set of colors can't be printed.
 import graph { Graph }
-import ./design { Design }
 import ./inks { Coverage, Ink }
 
 // The fewest of the deadlocked inks that show the problem. None of them can cover the one after it,
@@ -24,11 +23,8 @@ pub fn shortest_ring(stuck: [Ink], coverage: Coverage) -> List<Ink> {
   ring.map(at => stuck[at])
 }
 
-// Returns a sentence for each link of the ring.
-pub fn explain(ring: [Ink], design: Design) -> List<Text> {
-  List.filled_by(ring.size, at => {
-    top = design.name_of(ring[at])
-    below = design.name_of(ring[(at + 1) % ring.size])
-    "{top} can't cover {below}, so it has to be printed before {below}."
-  })
+// Explains one link of the ring. `names` has a name for each ink on the shelf.
+pub fn explain(names: [Text], ring: [Ink], at: Size) -> Text {
+  (top, below) = (names[ring[at]], names[ring[(at + 1) % ring.size]])
+  "{top} can't cover {below}, so it has to be printed before {below}."
 }

@@ -1,3 +1,4 @@
+import ./design { Design }
 import ./order
 import ./picture
 import ./sketches { coverage_without }
@@ -7,7 +8,8 @@ const all_inks: List<Ink> = [0, 1, 2, 3, 4, 5, 6, 7, 8]
 test "the explanation leaves out inks that are only held up by the ring" {
   coverage = coverage_without([(1, 4), (4, 7), (7, 1), (7, 0)])
   ring = shortest_ring([0, 1, 4, 7], coverage)
-  expect explain(ring, Design.new(picture.blank())) == [
+  names = Design.new(picture.blank()).names()
+  expect List.filled_by(ring.size, at => explain(names, ring, at)) == [
     "Sun can't cover Red, so it has to be printed before Red.",
     "Red can't cover Navy, so it has to be printed before Navy.",
     "Navy can't cover Sun, so it has to be printed before Sun.",

@@ -47,6 +47,8 @@ pub fn Design.name_of(self, paint: Paint) -> Str {
   if paint is some(ink) { @shelf[ink].name } else { "Paper" }
 }
 
+pub fn Design.names(self) -> List<Text> { @shelf.map(tin => tin.name) }
+
 pub fn Design.color_of(self, paint: Paint) -> Color {
   if paint is some(ink) { @shelf[ink].color } else { paper_color }
 }

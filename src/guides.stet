@@ -50,7 +50,7 @@ fn sheet(design: Design, steps: [Step], at: Size) -> Html {
     <header>
     <div>
     <h1>Stage {at + 1} of {steps.size}: {design.name_of(step.stage.ink)}</h1>
-    <p><b>{plan.instruction(design, steps, at)}</b> Pull all your prints before you cut again.</p>
+    <p><b>{plan.instruction(design.names(), steps, at)}</b> Pull all your prints before you cut again.</p>
     <p>Keep what's dark, and cut what's hatched. What's white is already gone.</p>
     {warning}
     <p>This is already mirrored, so trace it face up. Print it at 100%, and check that it measures

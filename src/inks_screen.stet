@@ -19,14 +19,12 @@ pub fn show(edit app: App) {
       ui.label("Can the ink on the left be printed over the ink at the top?")
       show_table(app)
       verb = if design.coverage.can_cover(app.top, app.below) { "can" } else { "can't" }
-      ui.label(
-        if app.top == app.below {
-          "{design.name_of(app.top)} is only printed once."
-        } else {
-          "{design.name_of(app.top)} {verb} cover {design.name_of(app.below)}."
-        },
-        style: widgets.strong,
-      )
+      widgets.sentence(design, widgets.strong, names => if app.top == app.below {
+        "{names[app.top]} is only printed once."
+      } else {
+        "{names[app.top]} {verb} cover {names[app.below]}."
+      })
+
       ui.label("Dim inks aren't in the picture, so they don't affect the order.", style: muted)
     })
 

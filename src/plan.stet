@@ -202,12 +202,12 @@ pub fn Plan.is_ever_thin(self, x: Column, y: Row) -> Bool {
   self is :printable(steps) and steps.any(step => step.thin.at(grid.mirrored(x), y))
 }
 
-// What the member does at this step.
-pub fn instruction(design: Design, steps: [Step], at: Size) -> Text {
-  ink = design.name_of(steps[at].stage.ink)
+// What the member does at this step. `names` has a name for each ink on the shelf.
+pub fn instruction(names: [Text], steps: [Step], at: Size) -> Text {
+  ink = names[steps[at].stage.ink]
   has_cuts = steps[at].stage.block.count(:just_cut) > 0
   if at > 0 and has_cuts {
-    "Cut away what stays {design.name_of(steps[at - 1].stage.ink)}, then print {ink}."
+    "Cut away what stays {names[steps[at - 1].stage.ink]}, then print {ink}."
   } else if at > 0 {
     "There's nothing to cut. Print the block as it is in {ink}."
   } else if has_cuts {

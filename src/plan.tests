@@ -52,7 +52,8 @@ test "a done ink that's all painted over keeps its stage, and is still in the wa
   var design = Design { ..Design.new(sketch(["47"])), done: [1] }
   :printable(steps) = make(design) else panic("it can't be printed")
   expect steps.map(step => step.stage.ink) == [1, 4, 7]
-  expect instruction(design, steps, 1) == "There's nothing to cut. Print the block as it is in Red."
+  expect instruction(design.names(), steps, 1)
+    == "There's nothing to cut. Print the block as it is in Red."
 
   design.coverage.set(4, 1, false)
   expect make(design) == :blocked(Blockage { top: 4, printed: 1 })

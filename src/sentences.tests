@@ -1,4 +1,3 @@
-import extra/tui
 import ./app { App, Screen }
 import ./design { Design, Tin }
 import ./grid { Grid }
@@ -139,6 +138,11 @@ test "a ring has every step and its advice, whatever the names" (
   size: RingSize,
 ) {
   _ = expect_clear_ring(design_with(lengths, filler), size)
+}
+
+// A tab's width depends on where the sentence starts, and this one lost the end of a step.
+test "a ring has every step with tabs in its names" {
+  _ = expect_clear_ring(design_with([0, 0, 0, 0, 0, 0, 3, 10, 0], :tabbed), 8)
 }
 
 test "a ring keeps its whole names for as long as its steps have rows to wrap onto" {

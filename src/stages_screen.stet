@@ -1,5 +1,6 @@
 // The screen that shows the block and the paper after each stage.
 import extra/term_ui as ui
+import extra/tui { Run, Style }
 import ./app { App }
 import ./clash
 import ./color { Color, rgb }
@@ -14,6 +15,8 @@ import ./thin_mark
 import ./widgets { plain, swatch }
 
 const rows_below = 4
+
+const ring_advice = "So none of them can go first. Paint one of them out, or on the Inks screen, let one cover the next."
 
 // What's cut away is checkered, so that it can't be mistaken for an ink.
 const just_cut_colors = [rgb(0xe4e4e4), rgb(0xc6c6c6)]
@@ -83,7 +86,7 @@ fn show_stage(app: App, steps: [Step], scale: Size) {
   })
 
   show_legend(design, step, thin_color)
-  ui.label(plan.instruction(design, steps, app.stage))
+  widgets.sentence(design, Style {}, names => plan.instruction(names, steps, app.stage))
   widgets.order_line(design, app.work.plan.value, current: app.stage)
   ui.spacer()
   widgets.key_line([
@@ -129,16 +132,36 @@ fn show_clash(design: Design, stuck: [Ink]) {
     ui.text(
       "Each ink is printed on top of all the inks before it, even where their shapes don't touch."
     )
-    ui.column(
-      () => for at, sentence in clash.explain(ring, design) {
-        ui.styled_text([widgets.chip(design, ring[at]), plain(" {sentence}")])
-      }
-    )
-
-    ui.text(
-      "So none of them can go first. Paint one of them out, or on the Inks screen, let one cover the next."
-    )
+    ui.with_size((columns, rows) => {
+      advice_rows = tui.wrap([plain(ring_advice)], columns).size
+      ui.column(gap: 1, () => {
+        show_ring(design, ring, columns, rows - 1 - advice_rows)
+        ui.text(ring_advice)
+      })
+    })
   })
+}
+
+// The steps wrap if there are enough `rows` for them all. Otherwise each is fitted into one.
+fn show_ring(design: Design, ring: [Ink], columns: Size, rows: Int) {
+  whole: List<List<Run>> = List.filled_by(ring.size, at => [
+    widgets.chip(design, ring[at]),
+    plain(" {clash.explain(design.names(), ring, at)}"),
+  ])
+
+  has_room = whole.sum(runs => tui.wrap(runs, columns).size) <= rows
+  ui.column(
+    () => for at, ink in ring {
+      if has_room {
+        ui.styled_text(whole[at])
+      } else {
+        ui.row(gap: 1, () => {
+          ui.styled_text([widgets.chip(design, ink)], wraps: false)
+          widgets.sentence(design, Style {}, names => clash.explain(names, ring, at))
+        })
+      }
+    }
+  )
 }
 
 fn show_blockage(design: Design, blockage: Blockage) {

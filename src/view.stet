@@ -2,7 +2,6 @@
 import extra/term_ui as ui
 import extra/tui { Run, Style }
 import ./app { App, Question, Screen, finish_the_shape }
-import ./design { Design }
 import ./inks_screen
 import ./kept_guides { GuidesFile }
 import ./paint_screen
@@ -108,16 +107,12 @@ fn crowded_out(app: App) -> Text? {
   if app.notice.is_empty() { none } else { app.skipped_notice() }
 }
 
-// A long name gives way, so that the rest of the question fits in `columns`.
-fn wording(question: Question, design: Design, columns: Int) -> Text {
-  done = design.done.size
-  (before, ink, after) = match question {
-    :clear => return clear_question
-    :record(ink) => ("Is stage {done + 1}, ", ink, ", cut and printed? y records it.")
-    :take_back(ink) => ("Take back stage {done}, ", ink, "? y takes it back.")
+fn wording(question: Question, names: [Text], done: Size) -> Text {
+  match question {
+    :clear => clear_question
+    :record(ink) => "Is stage {done + 1}, {names[ink]}, cut and printed? y records it."
+    :take_back(ink) => "Take back stage {done}, {names[ink]}? y takes it back."
   }
-
-  before + tui.truncate(design.name_of(ink), max(columns - before.size - after.size, 1)) + after
 }
 
 // A failed save leaves half of the row for a notice, and more for a question.
@@ -137,12 +132,17 @@ fn show_notice(app: App, columns: Size) {
   shares = if app.question is not none { 5 } else if answer.is_empty() { 1 } else { 2 }
   problem = tui.truncate(app.save_problem, columns / shares)
   gap = if problem.is_empty() { "" } else { "  " }
-  room = columns - tui.display_width(problem) - gap.size
-  notice = app.question.map(question => wording(question, design, room)) else answer
+  if app.question is some(question) {
+    return ui.row(() => {
+      ui.label(problem + gap, style: widgets.alarm)
+      widgets.sentence(design, widgets.strong, names => wording(question, names, design.done.size))
+    })
+  }
+
   ui.styled_text(
     [
       Run { text: problem, style: widgets.alarm },
-      Run { text: gap + notice, style: widgets.strong },
+      Run { text: gap + answer, style: widgets.strong },
     ],
     wraps: false,
   )

@@ -1,3 +1,4 @@
+import ./design { Design }
 import ./guides
 import ./inks { Ink }
 import ./sessions { app_with, frame_after, press }
@@ -123,13 +124,14 @@ test "every screen names an ink that can't cover a done one, and shortens long n
   }
 
   screen = press(edit app, "")
-  expect screen.contains("a… can't cover Seaa") and screen.contains("a…, which is already printed.")
+  expect screen.contains("3 Sandaa") and screen.contains("a… can't cover 4 Seaa")
+  expect screen.contains("a…, which is already printed.")
 }
 
 test "a question about a stage fits, with a long name and a failed save" {
   (key, start, end) = each(
-    ("c", "Is stage 2, Sun", "…, cut and printed? y records it."),
-    ("C", "Take back stage 1, Sky", "…? y takes it back."),
+    ("c", "Is stage 2, 2 Sun", "…, cut and printed? y records it."),
+    ("C", "Take back stage 1, 1 Sky", "…? y takes it back."),
   )
   var app = app_with(["01"], done: [0])
   for ink in [0, 1] {

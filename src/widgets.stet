@@ -7,6 +7,7 @@ import ./grid { Column, Row, height, width }
 import ./order { Blockage }
 import ./picture { Paint }
 import ./plan { Plan }
+import ./sentences
 import ./shapes { Point }
 
 pub const muted = Style { dim: true }
@@ -75,14 +76,18 @@ pub fn chip(design: Design, paint: Paint) -> Run {
   swatch(design.color_of(paint), " {key_of(paint)} ")
 }
 
+// One row with a sentence that names inks, as `sentences.fit` makes it.
+pub fn sentence(design: Design, style: Style, say: fn([Text]) -> Text) {
+  ui.with_size(
+    height: :fixed(1),
+    (columns, _) => ui.label(sentences.fit(design.names(), columns, say), style),
+  )
+}
+
 // One row that names an ink, and the printed one that it can't cover.
 pub fn blockage_line(design: Design, blockage: Blockage) {
-  ui.with_size(height: :fixed(1), (columns, _) => {
-    (middle, ending) = (" can't cover ", ", which is already printed.")
-    room = max(columns - middle.size - ending.size, 0) / 2
-    top = tui.truncate(design.name_of(blockage.top), room)
-    printed = tui.truncate(design.name_of(blockage.printed), room)
-    ui.label("{top}{middle}{printed}{ending}", style: alarm)
+  sentence(design, alarm, names => {
+    "{names[blockage.top]} can't cover {names[blockage.printed]}, which is already printed."
   })
 }
 
