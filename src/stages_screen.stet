@@ -149,10 +149,15 @@ fn show_ring(design: Design, ring: [Ink], columns: Size, rows: Int) {
     plain(" {clash.explain(design.names(), ring, at)}"),
   ])
 
-  has_room = whole.sum(runs => tui.wrap(runs, columns).size) <= rows
+  // Wrapping a very long name is slow, so this stops once the rows have run out.
+  var rows_left = rows
+  for runs in whole {
+    if rows_left >= 0 { rows_left -= tui.wrap(runs, columns).size }
+  }
+
   ui.column(
     () => for at, ink in ring {
-      if has_room {
+      if rows_left >= 0 {
         ui.styled_text(whole[at])
       } else {
         ui.row(gap: 1, () => {
