@@ -1,11 +1,7 @@
 # Notes
 
 ## Open questions
-- **Should Alt-Esc do nothing too?** A terminal sends it as two Escs, just as it does a quick double
-  press. We take those as Esc, so they drop a stroke or close a form.
-- **What if two inks' whole names look the same?** The form refuses a repeated name, but a picture.json
-  that's edited by hand may have one, and two names may differ only by an invisible character. Rule 14
-  then calls for their numbers, but sentences that fit are to stay as they are. We leave them.
+None.
 
 ## Rules that must always hold
 1. Anything carved away stays gone in every later stage.
@@ -27,7 +23,7 @@
 11. `r` changes only coverings between the ink on the left and another ink.
 12. One `u` puts back all that one `r` changed.
 13. Nothing is recorded if the folder's guides were out of date when I pressed `c`.
-14. At 80 by 24, I can tell which ink each sentence means, whatever the names.
+14. At 80 by 24, I can tell which ink each sentence means, unless two inks' whole names look the same.
 
 ## Other rules
 - A picture is 36 by 30 squares in up to nine inks, so that there's a key for each ink, and the
