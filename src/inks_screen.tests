@@ -15,6 +15,12 @@ test "Space says whether one ink covers another, and the order follows" {
   expect press(edit app, "uu").contains("Order  Sky  Sun")
 }
 
+test "Shift moves only one cell, and Enter does as Space does" {
+  var app = harbor_with([])
+  expect press(edit app, "\t\x1b[1;2BJ\x1b[1;2C").contains("Sand can cover Sun.")
+  expect press(edit app, "\r").contains("Sand can't cover Sun.")
+}
+
 test "an ink can be renamed and recolored, with letters that are shortcuts elsewhere" {
   var app = app_with(["1"])
   expect press(edit app, "\tje{erase} Turquoise \t{erase}#30d5c8\r").contains("Order  Turquoise")
@@ -31,6 +37,15 @@ test "a bad name or color is explained, and changes nothing" {
   var app = app_with([])
   expect press(edit app, "\te" + keys).contains(problem)
   expect app.work.design.shelf == app_with([]).work.design.shelf
+}
+
+test "a color needs all six digits, but no #, and may have capitals and spaces around it" {
+  var app = harbor_with([])
+  expect press(edit app, "\te\t{erase}#4040\r").contains("Write the color in hex, such as #1f3a5f.")
+
+  // Each press is a new session, in which the name has the focus.
+  expect not press(edit app, "\t{erase} 1F3A5F \r").contains("Esc cancel")
+  expect press(edit app, "e").contains("Color  #1f3a5f ")
 }
 
 test "Esc leaves the ink as it was" {
@@ -191,6 +206,14 @@ test "r lets a done ink go on covering one that it was printed over, and says so
 
   expect press(edit app, "u").contains("Order  ✓Sky  ✓Sun  Sea  Red  Navy")
   expect app.work.design.coverage == harbor_with([]).work.design.coverage
+}
+
+test "r counts each covering that the done stages keep" {
+  var app = harbor_with([])
+  expect answer_on(press(edit app, "\t\tcycycy\t\t{recolor("#404040")}r"))
+    == "10 coverings changed. 2 can't change, because of the stages that are done."
+  expect answer_on(press(edit app, "r"))
+    == "2 coverings can't change, because of the stages that are done."
 }
 
 test "like Space, r may leave an ink unable to cover a done one" {

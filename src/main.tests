@@ -1177,6 +1177,22 @@ test "a picture whose folder was deleted is printed at the end" with scenarios {
   })
 }
 
+test "a design that was printed opens in a new folder, with its done stages" with scenarios {
+  on_machine(() => {
+    first = open_print()
+    _ = paint_the_box(first)
+    press(first, "\t\tcy", "✓Sky")
+    io.remove_tree("print")
+    first.type_text("q")
+    expect first.wait_for_exit(1s) == 1
+
+    printed = said_at_exit(first).cut_last('}').0 + "}"
+    write_file("print/picture.json", printed)
+    press(open_print(), "", "Order  ✓Sky  Sun  Sea  Red  Navy  Black")
+    expect saved_picture().count(8) == 36
+  })
+}
+
 test "a picture whose file was replaced or cut short is printed at the end" with scenarios {
   (is_cut_short, reason) = each((false, "another program has changed"), (true, "is damaged"))
   on_machine(() => {
@@ -1265,6 +1281,19 @@ test "Alt with a key keeps a stroke, and Esc alone drops it" with scenarios {
     expect screen(program).contains("Space lifts the pen.") == (squares > 0)
     quit(program)
     expect saved_picture().count(8) == squares
+  })
+}
+
+test "two Escs together count as Esc, and drop a stroke or close a form" with scenarios {
+  on_machine(() => {
+    program = open_print()
+    press(program, "9d lll", "Space lifts the pen.")
+    press(program, escape + escape, "Space puts the pen down.")
+    press(program, "\tex", "Skyx")
+    program.type_text(escape + escape)
+    expect becomes_true(1s, () => not screen(program).contains("Esc cancel"))
+    quit(program)
+    expect saved_design() == Design.new(harbor.sketch())
   })
 }
 

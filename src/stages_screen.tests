@@ -19,6 +19,12 @@ test "the arrows step through the stages, and stop at each end" {
   expect last.contains("thinner than 4 mm: 2 squares")
 }
 
+test "Down, j and Up step through the stages too" {
+  var app = harbor_with([])
+  expect press(edit app, "\t\t\x1b[Bj").contains("Paper after stage 3 of 5")
+  expect press(edit app, "\x1b[A").contains("Paper after stage 2 of 5")
+}
+
 test "undoing the color that's on the screen shows the stage before it" {
   var app = app_with(["0"])
   expect press(edit app, "2  {shift_tab}l").contains("stage 2 of 2")
@@ -70,6 +76,19 @@ test "each line of an explanation has its ink's digit, and says which way the tr
     ]
 }
 
+test "an ink that can't cover a printed one is explained, with advice" {
+  var app = harbor_with([])
+  screen = press(edit app, "\t\tcycycy\tH3  \t\t")
+  expect screen.words()
+    .list()
+    .join(" ")
+    .contains(
+      "Sand can't cover Sea, which is already printed. "
+        + "Each ink is printed on top of all the inks before it, even where their shapes don't touch. "
+        + "Paint the first of those out, or on the Inks screen, let it cover the second."
+    )
+}
+
 test "a larger block or a steadier hand lets a ridge survive" {
   var app = app_with(["7", "7"])
   expect press(edit app, shift_tab).contains("thinner than 4 mm: 2 squares")
@@ -77,6 +96,12 @@ test "a larger block or a steadier hand lets a ridge survive" {
   larger = press(edit app, "+")
   expect larger.contains("block: 144 × 120 mm") and larger.contains("thinner than 4 mm: 0 squares")
   expect press(edit app, "-[").contains("thinner than 3 mm: 0 squares")
+}
+
+test "= makes the block larger, as + does, and u undoes that" {
+  var app = harbor_with([])
+  expect press(edit app, "\t\t" + each("=", "+")).contains("block: 144 × 120 mm")
+  expect press(edit app, "u").contains("block: 108 × 90 mm")
 }
 
 test "the measures stop at their limits" {
