@@ -27,6 +27,8 @@ fn frame_of(program: HostProcess) -> tui.Frame {
 
 fn screen(program: HostProcess) -> Text { frame_of(program).text() }
 
+fn cells_on(program: HostProcess) -> List<List<(Char, tui.Style)>> { cells_of(frame_of(program)) }
+
 fn press(program: HostProcess, keys: Str, expected: Str) {
   program.type_text(keys)
   expect becomes_true(1s, () => screen(program).contains(expected))
@@ -50,11 +52,36 @@ fn quit(program: HostProcess) {
   expect program.wait_for_exit(1s) == 0
 }
 
-fn saved_design() -> Design {
-  design_file.decode(read_file("print/picture.json") else panic("nothing is saved"))
+const leave_the_screen = "\x1b[?1049l"
+
+// Whether the terminal has been put back, at the end or for Ctrl-Z.
+fn has_left_screen(program: HostProcess) -> Bool {
+  program.terminal_output().contains(leave_the_screen)
 }
 
+fn said_at_exit(program: HostProcess) -> Text {
+  program.terminal_output().cut_text(leave_the_screen).1 else panic("the screen is still open")
+}
+
+// The last save has to fail for this reason, and the whole design be printed instead.
+fn expect_to_be_printed(program: HostProcess, design: Design, reason: Str = "") {
+  expect program.wait_for_exit(1s) == 1
+  said = said_at_exit(program).replace("\r\n", "\n")
+  expect said.contains(design_file.encode(design))
+  expect said.contains("can't save picture.json, so it's printed above") and said.contains(reason)
+}
+
+fn saved_text() -> Text {
+  read_file("print/picture.json") else panic("nothing is saved")
+}
+
+fn saved_design() -> Design { design_file.decode(saved_text()) }
+
 fn saved_picture() -> Picture { saved_design().picture }
+
+fn saved_guides() -> Text? { read_file("print/guides.html") }
+
+fn put_design(design: Design) { write_file("print/picture.json", design_file.encode(design)) }
 
 test "a new print starts with the harbor, and carries on where it was left" with scenarios {
   on_machine(() => {
@@ -84,7 +111,7 @@ test "the harbor's inks and thin marks can be told apart on any terminal" with s
     program.type_text("t")
     wait(1s)
     var shades = List<tui.Color>()
-    for row in cells_of(frame_of(program))[2..17] {
+    for row in cells_on(program)[2..17] {
       for (symbol, style) in row[1..37] {
         shades.push_unique(if symbol == '▀' { style.color } else { style.background })
         shades.push_unique(style.background)
@@ -113,7 +140,7 @@ test "a signal saves the last stroke, and the terminal is put back" with scenari
     program.signal(signal)
     expect program.wait_for_exit(10s) == exit_code
     expect saved_picture() == sketch(["4"])
-    expect program.terminal_output().contains("\x1b[?1049l")
+    expect has_left_screen(program)
   })
 }
 
@@ -177,7 +204,7 @@ test "a stroke is saved before Ctrl-Z suspends the program" with scenarios {
     paint_at_the_last_moment(program)
     program.type_text(keys + "\x1a")
     wait(50ms)
-    expect program.terminal_output().contains("\x1b[?1049l")
+    expect has_left_screen(program)
     power_loss()
     expect saved_picture() == sketch(["4"])
   })
@@ -263,9 +290,8 @@ test "a window whose folder was renamed leaves alone the print that took its nam
     quit(second)
 
     first.type_text("xyq")
-    exit_code = first.wait_for_exit(1s)
+    expect_to_be_printed(first, Design.new(sketch([])), "another program has changed")
     expect saved_picture() == sketch(["4"])
-    expect exit_code == 1 and first.terminal_output().contains(`"rows"`)
   })
 }
 
@@ -273,7 +299,7 @@ test "a picture from elsewhere is reported until it's moved away" with scenarios
   on_machine(() => {
     program = open_print()
     wait(1s)
-    write_file("print/picture.json", design_file.encode(Design.new(sketch(["8"]))))
+    put_design(Design.new(sketch(["8"])))
     press(program, "g", "No guides were written: another program has changed picture.json")
     press(program, paint_a_square, "Not saved: another program has changed picture.json")
     io.rename("print/picture.json", "print/theirs.json")
@@ -329,7 +355,7 @@ test "a picture that can't be saved is printed at the end" with scenarios {
     program = open_print()
     set_disk_fault(:full)
     program.type_text(paint_a_square + "q")
-    expect program.wait_for_exit(1s) == 1 and program.terminal_output().contains(`"5.....`)
+    expect_to_be_printed(program, Design.new(sketch(["4"])), "the disk is full")
   })
 }
 
@@ -339,7 +365,7 @@ test "a picture that can't be saved after a signal is printed too" with scenario
     set_disk_fault(:full)
     press(program, paint_a_square, "Order  Red")
     program.signal(:term)
-    expect program.wait_for_exit(10s) == 1 and program.terminal_output().contains(`"5.....`)
+    expect_to_be_printed(program, Design.new(sketch(["4"])), "the disk is full")
   })
 }
 
@@ -376,8 +402,7 @@ test "whatever the disk does, the picture ends up saved or printed" (events: Eve
     if exit_code == 0 {
       expect saved_picture() == sketch([row])
     } else {
-      expect exit_code == 1
-      expect program.terminal_output().contains("\"{"5".repeat(row.size).pad_end(36, '.')}\"")
+      expect_to_be_printed(program, Design.new(sketch([row])))
     }
   })
 }
@@ -405,7 +430,7 @@ test "what another program puts in the folder is kept, and so is the member's pi
   on_machine(() => {
     program = open_print()
     wait(1s)
-    backup = read_file("print/picture.json") else panic("nothing is saved")
+    backup = saved_text()
     program.type_text(paint_a_square)
     wait(1s)
     var row = "4", theirs: Text? = none
@@ -445,9 +470,8 @@ test "what another program puts in the folder is kept, and so is the member's pi
       expect exit_code == usual_exit_code and saved_picture() == sketch([row])
     } else {
       expect read_file("print/picture.json") == theirs
-      expect read_file("print/guides.html") == "their guides"
-      expect exit_code == 1
-      expect program.terminal_output().contains("\"{"5".repeat(row.size).pad_end(36, '.')}\"")
+      expect saved_guides() == "their guides"
+      expect_to_be_printed(program, Design.new(sketch([row])))
     }
   })
 }
@@ -488,18 +512,14 @@ test "it says so if there's no terminal" with scenarios {
   })
 }
 
-fn guide_count() -> Int {
-  (read_file("print/guides.html") else panic("no guides")).count("<h1>")
-}
+fn guide_count() -> Int { (saved_guides() else panic("no guides")).count("<h1>") }
 
 test "g writes a guide for every color, in place of the old ones" with scenarios {
   on_machine(() => {
     program = open_print()
     press(program, "g", "Wrote 5 guides to print from a browser: print/guides.html")
     expect guide_count() == 5
-    design = Design.new(harbor.sketch())
-    :printable(steps) = plan.make(design) else panic("it can't be printed")
-    expect read_file("print/guides.html") == guides.document(design, steps).text()
+    expect saved_guides() == guides_for(Design.new(harbor.sketch()))
 
     press(program, paint_a_square, "Order  Red")
     expect not screen(program).contains("Wrote")
@@ -529,7 +549,7 @@ test "g says why it wrote nothing" with scenarios {
     set_disk_fault(:ok)
     press(program, "xyg", "because the picture is blank")
     press(program, "u\tj g", "because these colors can't be printed")
-    expect read_file("print/guides.html") is none
+    expect saved_guides() is none
     quit(program)
   })
 }
@@ -565,7 +585,7 @@ test "g lifts the pen, and the stroke is one step of undo" with scenarios {
   on_machine(() => {
     program = open_print()
     press(program, start_a_stroke + "g", "Wrote 6 guides")
-    expect holds(read_file("print/guides.html"), "Stage 6 of 6: Black")
+    expect holds(saved_guides(), "Stage 6 of 6: Black")
     expect screen(program).contains("Space puts the pen down.")
     expect warns_after(program, "u")
     quit(program)
@@ -589,10 +609,10 @@ test "an unfinished box holds up the guides, and is reported at the end" with sc
   on_machine(() => {
     program = open_print()
     press(program, start_a_box + tabs + "g", finish_the_shape)
-    expect read_file("print/guides.html") is none
+    expect saved_guides() is none
     quit(program)
     expect saved_picture() == harbor.sketch()
-    expect program.terminal_output().cut_text("\x1b[?1049l").1?.contains(shape_left_out) == true
+    expect said_at_exit(program).contains(shape_left_out)
   })
 }
 
@@ -612,7 +632,8 @@ test "an unfinished shape is reported even if the last save fails" with scenario
     program = open_print()
     set_disk_fault(:full)
     program.type_text(paint_a_square + start_a_box + "q")
-    expect program.wait_for_exit(1s) == 1 and program.terminal_output().contains(shape_left_out)
+    expect_to_be_printed(program, Design.new(sketch(["4"])), "the disk is full")
+    expect said_at_exit(program).contains(shape_left_out)
   })
 }
 
@@ -647,7 +668,7 @@ test "what looks painted reaches the guides and the saved picture, whatever the 
         written = guides_for(design_of(model)) else written
       }
 
-      expect read_file("print/guides.html") == written
+      expect saved_guides() == written
       expect screen(program).contains(finish_the_shape)
         == (wants_guides and model.has_unfinished_box())
       expect screen(program).contains(question) == (model.asked == :clear)
@@ -712,16 +733,16 @@ test "after x, every key but y closes the question, and does nothing else" with 
   on_machine(() => {
     program = open_print()
     press(program, start_a_stroke, "23,16 on")
-    before = cells_of(frame_of(program))
+    before = cells_on(program)
     for key in every_key {
       if key == "y" { continue }
       program.type_text("x" + key)
       wait(300ms)
-      expect cells_of(frame_of(program)) == before and program.exit_code() is none
+      expect cells_on(program) == before and program.exit_code() is none
     }
 
-    expect saved_picture() == harbor.sketch() and read_file("print/guides.html") is none
-    expect not program.terminal_output().contains("\x1b[?1049l")
+    expect saved_picture() == harbor.sketch() and saved_guides() is none
+    expect not has_left_screen(program)
   })
 }
 
@@ -827,8 +848,8 @@ test "r only works on the table, and then the warning and saving follow" with sc
     // These are Stages and then Paint.
     for _ in 0..2 {
       expect not warns_after(first, "\t")
-      before = cells_of(frame_of(first))
-      expect not warns_after(first, "r") and cells_of(frame_of(first)) == before
+      before = cells_on(first)
+      expect not warns_after(first, "r") and cells_on(first) == before
     }
 
     press(first, "\ter", "Skyr")
@@ -905,7 +926,7 @@ fn keys_for(visit: Visit) -> Text {
 
 // This goes by the two files alone.
 fn folder_has_old_guides() -> Bool {
-  read_file("print/guides.html") is some(kept) and guides_for(saved_design()) != kept
+  saved_guides() is some(kept) and guides_for(saved_design()) != kept
 }
 
 test "the warning shows exactly when the folder's guides aren't the design's" (visits: Visits)
@@ -922,7 +943,7 @@ test "the warning shows exactly when the folder's guides aren't the design's" (v
         :write_to_failing_disk(syncs) => set_disk_fault(:error_after(syncs), optional: true)
         :reopen | :reopen_with(_) => {
           quit(program)
-          kept = read_file("print/guides.html") else ""
+          kept = saved_guides() else ""
           if visit is :reopen_with(stored) {
             match stored {
               :nothing => io.remove("print/guides.html")
@@ -948,8 +969,7 @@ test "the warning shows exactly when the folder's guides aren't the design's" (v
 }
 
 fn open_with_sky_and_sun_done() -> HostProcess {
-  design = Design { ..Design.new(harbor.sketch()), done: [0, 1] }
-  write_file("print/picture.json", design_file.encode(design))
+  put_design(Design { ..Design.new(harbor.sketch()), done: [0, 1] })
   open_print()
 }
 
@@ -961,10 +981,6 @@ fn harbor_with_more_sun() -> Picture {
   var painted = harbor.sketch()
   for x in [13, 14] { painted.set(x, 15, 1) }
   painted
-}
-
-fn said_at_exit(program: HostProcess) -> Text {
-  program.terminal_output().cut_text("\x1b[?1049l").1 else panic("the screen is still open")
 }
 
 test "when stopping lifts the pen, the squares that it skipped are told of at the end"
@@ -1014,11 +1030,11 @@ test "recording leaves the guides as they are, and is remembered" with scenarios
   on_machine(() => {
     first = open_print()
     press(first, "g", "Wrote 5 guides")
-    page = read_file("print/guides.html")
+    page = saved_guides()
     expect not warns_after(first, "\t\tcycy")
     expect screen(first).contains("Order  ✓Sky [✓Sun] Sea  Red  Navy")
     press(first, "g", "Wrote 5 guides")
-    expect read_file("print/guides.html") == page
+    expect saved_guides() == page
 
     press(first, "c", "Is stage 3, Sea, cut and printed? y records it.")
     expect not warns_after(first, "q") and not screen(first).contains("Is stage")
@@ -1041,13 +1057,13 @@ test "an ink that can't cover a done one holds up g and c" with scenarios {
     press(program, "g", "No guides were written")
     press(program, "\t\tc", "Nothing can be recorded, because there's no plan")
     press(program, "y\t\tjjlll ", "Order  ✓Sky  ✓Sun  ✓Sea  Sand  Red  Navy")
-    expect read_file("print/guides.html") is none
+    expect saved_guides() is none
   })
 }
 
 // The squares of the first sheet that are raised, and those that are cut.
 fn first_sheet() -> List<Text> {
-  page = read_file("print/guides.html") else panic("no guides")
+  page = saved_guides() else panic("no guides")
   ["raised", "cut"].map(class => {
     path = page.cut_text("class=\"{class}\" d=").1 else panic("no such path")
     Text(path.cut('>').0)
@@ -1095,26 +1111,24 @@ test "after c or C, every key but y closes the question, and does nothing else" 
   on_machine(() => {
     program = open_with_sky_and_sun_done()
     press(program, "\t\t", "stage 3 of 5")
-    before = cells_of(frame_of(program))
+    before = cells_on(program)
     for key in every_key {
       if key == "y" { continue }
       program.type_text(asking + key)
       wait(300ms)
-      expect cells_of(frame_of(program)) == before and program.exit_code() is none
+      expect cells_on(program) == before and program.exit_code() is none
     }
 
-    expect saved_design().done == [0, 1] and read_file("print/guides.html") is none
-    expect not program.terminal_output().contains("\x1b[?1049l")
+    expect saved_design().done == [0, 1] and saved_guides() is none
+    expect not has_left_screen(program)
   })
 }
 
-// Paints 36 black squares and waits for them to be saved. Returns the file as it was before.
-fn paint_the_box(program: HostProcess) -> Text {
+// Waits for the harbor to be saved, and then for 36 black squares on it.
+fn paint_the_box(program: HostProcess) {
   wait(1s)
-  before = read_file("print/picture.json") else panic("nothing is saved")
   program.type_text("9 LJ ")
   wait(1s)
-  before
 }
 
 fn harbor_with_box() -> Design {
@@ -1129,12 +1143,12 @@ fn harbor_with_box() -> Design {
 test "g saves the picture again, once the file that replaced it is moved away" with scenarios {
   on_machine(() => {
     first = open_print()
-    before = paint_the_box(first)
+    paint_the_box(first)
     first.type_text("\t\tcycy")
     wait(1s)
-    write_file("print/picture.json", before)
+    put_design(Design.new(harbor.sketch()))
     press(first, "g", "No guides were written: another program has changed picture.json")
-    expect read_file("print/guides.html") is none
+    expect saved_guides() is none
 
     io.rename("print/picture.json", "print/theirs.json")
     press(first, "g", "Wrote 6 guides")
@@ -1151,7 +1165,7 @@ test "a picture whose file was deleted is saved again, however the program stops
   (stop, exit_code) = each(stops)
   on_machine(() => {
     program = open_print()
-    _ = paint_the_box(program)
+    paint_the_box(program)
     io.remove("print/picture.json")
     stop.send_to(program)
     expect program.wait_for_exit(10s) == exit_code and said_at_exit(program).is_empty()
@@ -1160,17 +1174,10 @@ test "a picture whose file was deleted is saved again, however the program stops
   })
 }
 
-fn expect_to_be_printed(program: HostProcess, design: Design, reason: Str) {
-  expect program.wait_for_exit(10s) == 1
-  said = said_at_exit(program).replace("\r\n", "\n")
-  expect said.contains(design_file.encode(design))
-  expect said.contains("can't save picture.json, so it's printed above") and said.contains(reason)
-}
-
 test "a picture whose folder was deleted is printed at the end" with scenarios {
   on_machine(() => {
     program = open_print()
-    _ = paint_the_box(program)
+    paint_the_box(program)
     io.remove_tree("print")
     program.type_text("q")
     expect_to_be_printed(program, harbor_with_box(), "no such file or folder")
@@ -1180,11 +1187,11 @@ test "a picture whose folder was deleted is printed at the end" with scenarios {
 test "a design that was printed opens in a new folder, with its done stages" with scenarios {
   on_machine(() => {
     first = open_print()
-    _ = paint_the_box(first)
+    paint_the_box(first)
     press(first, "\t\tcy", "✓Sky")
     io.remove_tree("print")
     first.type_text("q")
-    expect first.wait_for_exit(1s) == 1
+    expect_to_be_printed(first, Design { ..harbor_with_box(), done: [0] })
 
     printed = said_at_exit(first).cut_last('}').0 + "}"
     write_file("print/picture.json", printed)
@@ -1197,7 +1204,8 @@ test "a picture whose file was replaced or cut short is printed at the end" with
   (is_cut_short, reason) = each((false, "another program has changed"), (true, "is damaged"))
   on_machine(() => {
     program = open_print()
-    before = paint_the_box(program)
+    paint_the_box(program)
+    before = design_file.encode(Design.new(harbor.sketch()))
     theirs = if is_cut_short { Text(before.first_bytes(100)) } else { before }
     write_file("print/picture.json", theirs)
     program.type_text("q")
@@ -1234,7 +1242,7 @@ test "a save that failed at its last sync is finished at the end, or else printe
     expect saved_design() == harbor_with_box()
     if has_recovered { set_disk_fault(:ok) }
     program.type_text("q")
-    if not has_recovered { return expect_to_be_printed(program, harbor_with_box(), "") }
+    if not has_recovered { return expect_to_be_printed(program, harbor_with_box()) }
     expect program.wait_for_exit(1s) == 0
     power_loss()
     expect saved_design() == harbor_with_box()
@@ -1244,14 +1252,14 @@ test "a save that failed at its last sync is finished at the end, or else printe
 test "g writes no guides if the picture is missing, and can't be saved again" with scenarios {
   on_machine(() => {
     program = open_print()
-    _ = paint_the_box(program)
+    paint_the_box(program)
     io.remove("print/picture.json")
     set_disk_fault(:full)
     press(program, "g", "No guides were written")
     press(program, "", "Not saved")
     set_disk_fault(:ok)
     wait(1s)
-    expect saved_design() == harbor_with_box() and read_file("print/guides.html") is none
+    expect saved_design() == harbor_with_box() and saved_guides() is none
   })
 }
 
@@ -1262,7 +1270,7 @@ fn alt(key: Str) -> Text { escape + key }
 test "Alt-Backspace doesn't close an ink's form" with scenarios {
   on_machine(() => {
     program = open_print()
-    _ = paint_the_box(program)
+    paint_the_box(program)
     program.type_text("\te" + alt("\x7f"))
     wait(100ms)
     expect screen(program).contains("Esc cancel")
@@ -1332,15 +1340,15 @@ test "outside a form, Alt with any key closes a question, and does nothing else"
     program = open_print()
     program.type_text(keys)
     wait(1s)
-    (before, design) = (cells_of(frame_of(program)), saved_design())
+    (before, design) = (cells_on(program), saved_design())
     for key in every_alt_key {
       program.type_text(asking + key)
       wait(100ms)
-      expect cells_of(frame_of(program)) == before and program.exit_code() is none
+      expect cells_on(program) == before and program.exit_code() is none
     }
 
-    expect saved_design() == design and read_file("print/guides.html") is none
-    expect not program.terminal_output().contains("\x1b[?1049l")
+    expect saved_design() == design and saved_guides() is none
+    expect not has_left_screen(program)
   })
 }
 
@@ -1368,7 +1376,7 @@ test "g doesn't write over the picture through a link, whichever way it points" 
   is_reversed = each(false, true)
   on_machine(() => {
     first = open_print()
-    _ = paint_the_box(first)
+    paint_the_box(first)
     quit(first)
     if is_reversed {
       io.rename("print/picture.json", "print/guides.html")
@@ -1440,7 +1448,7 @@ test "however the names are linked, g keeps the picture, and writes any guides t
 test "a hard link to the picture doesn't stop g" with scenarios {
   on_machine(() => {
     program = open_print()
-    _ = paint_the_box(program)
+    paint_the_box(program)
     file_details.make_hard_link("print/picture.json", "print/guides.html")
     press(program, "g", "Wrote 6 guides")
     expect folder.load("print") == harbor_with_box() and guide_count() == 6
@@ -1494,7 +1502,7 @@ test "c records exactly when the folder's guides aren't old, whoever last change
       design = saved_design()
       if guides_for(design) is some(page) { pages.push_unique(page) }
       is_old = io.exists("print/guides.html")
-        and (guides_for(design) is none or read_file("print/guides.html") != guides_for(design))
+        and (guides_for(design) is none or saved_guides() != guides_for(design))
       has_stage_left = plan.make(design) is :printable(steps) and steps.size > design.done.size
       expect warns_after(program, "\t\tcy") == is_old
       expect (saved_design().done != design.done) == (has_stage_left and not is_old)
