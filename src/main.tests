@@ -554,6 +554,7 @@ test "g says why it wrote nothing" with scenarios {
   })
 }
 
+const escape = "\x1b"
 const right = "\x1b[C"
 const down = "\x1b[B"
 
@@ -621,7 +622,7 @@ test "when g offers Esc, it drops the shape on any screen" with scenarios {
   on_machine(() => {
     program = open_print()
     press(program, tool + " l" + tabs + "g", finish_the_shape)
-    program.type_text("\x1b")
+    program.type_text(escape)
     wait(100ms)
     press(program, "g", "Wrote 5 guides")
   })
@@ -710,11 +711,31 @@ test "stopping during the question keeps the picture" with scenarios {
   })
 }
 
-// Every ASCII key but Ctrl-C, and some that are sent as sequences.
-const every_key: List<Text> = List
-    .filled_by(128, code => "{Char(u8(code))}")
-    .filter(key => key != "\x03")
-  + [right, sessions.shift_tab, "\x1b[3~", "é", "\x1b[200~y\x1b[201~"]
+// Every ASCII key, and some that are sent as sequences.
+const keyboard: List<Text> = List.filled_by(128, code => "{Char(u8(code))}")
+  + ["é", right, down, sessions.shift_tab, "\x1b[3~", "\x1bOA"]
+
+// All but Ctrl-C, and a y that's pasted.
+const every_key: List<Text> = keyboard.filter(key => key != "\x03") + ["\x1b[200~y\x1b[201~"]
+
+fn alt(key: Str) -> Text { escape + key }
+
+// Terminals put Esc before the key, or else number the modifier. Two Escs together are just that.
+const every_alt_key: List<Text> = keyboard.filter(key => key != escape).map(key => alt(key))
+  + ["\x1b[1;3B", "\x1b[1;3C", "\x1b[1;4D", "\x1b[3;3~"]
+
+// Types each key after `asking`, which may open a question. A `pause` later, the screen has to be
+// as it was.
+fn expect_no_effect(program: HostProcess, asking: Str, keys: [Text], pause: Duration) {
+  (before, design) = (cells_on(program), saved_design())
+  for key in keys {
+    program.type_text(asking + key)
+    wait(pause)
+    expect cells_on(program) == before and program.exit_code() is none
+  }
+
+  expect saved_design() == design and saved_guides() is none and not has_left_screen(program)
+}
 
 test "no single key costs the picture, even if the program is stopped at once" with scenarios {
   set_time_limit(120s)
@@ -733,16 +754,8 @@ test "after x, every key but y closes the question, and does nothing else" with 
   on_machine(() => {
     program = open_print()
     press(program, start_a_stroke, "23,16 on")
-    before = cells_on(program)
-    for key in every_key {
-      if key == "y" { continue }
-      program.type_text("x" + key)
-      wait(300ms)
-      expect cells_on(program) == before and program.exit_code() is none
-    }
-
-    expect saved_picture() == harbor.sketch() and saved_guides() is none
-    expect not has_left_screen(program)
+    expect_no_effect(program, "x", every_key.filter(key => key != "y"), pause: 300ms)
+    expect saved_picture() == harbor.sketch()
   })
 }
 
@@ -854,7 +867,7 @@ test "r only works on the table, and then the warning and saving follow" with sc
 
     press(first, "\ter", "Skyr")
     press(first, "\tr", "#404040r")
-    expect not warns_after(first, "\x1b") and not screen(first).contains("Skyr")
+    expect not warns_after(first, escape) and not screen(first).contains("Skyr")
     expect saved_design() == gray
 
     press(first, "r", "12 coverings changed.")
@@ -1111,16 +1124,8 @@ test "after c or C, every key but y closes the question, and does nothing else" 
   on_machine(() => {
     program = open_with_sky_and_sun_done()
     press(program, "\t\t", "stage 3 of 5")
-    before = cells_on(program)
-    for key in every_key {
-      if key == "y" { continue }
-      program.type_text(asking + key)
-      wait(300ms)
-      expect cells_on(program) == before and program.exit_code() is none
-    }
-
-    expect saved_design().done == [0, 1] and saved_guides() is none
-    expect not has_left_screen(program)
+    expect_no_effect(program, asking, every_key.filter(key => key != "y"), pause: 300ms)
+    expect saved_design().done == [0, 1]
   })
 }
 
@@ -1263,10 +1268,6 @@ test "g writes no guides if the picture is missing, and can't be saved again" wi
   })
 }
 
-const escape = "\x1b"
-
-fn alt(key: Str) -> Text { escape + key }
-
 test "Alt-Backspace doesn't close an ink's form" with scenarios {
   on_machine(() => {
     program = open_print()
@@ -1317,15 +1318,6 @@ test "Alt-Y doesn't clear the picture" with scenarios {
   })
 }
 
-// Terminals put Esc before the key, or else number the modifier. Two Escs together are just that.
-const every_alt_key: List<Text> = (
-  List.filled_by(128, code => "{Char(u8(code))}")
-    + ["é", right, down, sessions.shift_tab, "\x1b[3~", "\x1bOA"]
-)
-    .filter(key => key != escape)
-    .map(key => alt(key))
-  + ["\x1b[1;3B", "\x1b[1;3C", "\x1b[1;4D", "\x1b[3;3~"]
-
 test "outside a form, Alt with any key closes a question, and does nothing else" with scenarios {
   set_time_limit(120s)
   (keys, asking) = each(
@@ -1340,15 +1332,7 @@ test "outside a form, Alt with any key closes a question, and does nothing else"
     program = open_print()
     program.type_text(keys)
     wait(1s)
-    (before, design) = (cells_on(program), saved_design())
-    for key in every_alt_key {
-      program.type_text(asking + key)
-      wait(100ms)
-      expect cells_on(program) == before and program.exit_code() is none
-    }
-
-    expect saved_design() == design and saved_guides() is none
-    expect not has_left_screen(program)
+    expect_no_effect(program, asking, every_alt_key, pause: 100ms)
   })
 }
 
