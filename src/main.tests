@@ -892,8 +892,8 @@ test "a print still opens after r has gone against the stages that are done" wit
 type Visit =
   | paint
   | paint_over
-  | move_pen
-  | start_box
+  | draw_stroke
+  | drop_box
   | clear
   | flip_cover(InkPair)
   | recolor(inks.Ink)
@@ -913,33 +913,69 @@ type InkPair = sky_over_sun | sun_over_sky | pine_over_sky
 type Stored = nothing | other_text | cut_short
 type Visits = List<Visit> where it.size <= 10
 
-// These end each visit on the Paint screen, with nothing under way.
-fn keys_for(visit: Visit) -> Text {
-  on_inks = "\t{"k".repeat(8)}{"h".repeat(8)}"
-  match visit {
-    :paint => "b9l  "
-    :paint_over => "b2  "
-    :clear => "xy"
-    :flip_cover(:sky_over_sun) => "{on_inks}l \t\t"
-    :flip_cover(:sun_over_sky) => "{on_inks}j \t\t"
-    :flip_cover(:pine_over_sky) => "{on_inks}jjjjj \t\t"
-    :recolor(ink) => "{on_inks}{"j".repeat(ink)}e\t\x15#808080\r\t\t"
-    :cover_by_color(ink) => "{on_inks}{"j".repeat(ink)}r\t\t"
-    :resize_block => "\t\t+\t"
-    :change_ridge => "\t\t[\t"
-    :record => "\t\tcy\t"
-    :take_back => "\t\tCy\t"
-    :move_pen => " "
-    :undo | :start_box => "u"
-    :redo => "U"
-    :write | :write_to_failing_disk(_) => "g"
-    :reopen | :reopen_with(_) => ""
+// Does what another program might to guides.html. `page` is the one to cut short.
+fn put_guides(stored: Stored, page: Str) {
+  io.remove("print/guides.html")
+  match stored {
+    :nothing => {}
+    :other_text => write_file("print/guides.html", "their guides")
+    :cut_short => write_file("print/guides.html", page.trim_suffix(">"))
   }
 }
 
-// This goes by the two files alone.
+// The keys that go from Paint to this row of the table of inks, type `keys` there and come back.
+fn on_inks(row: inks.Ink, keys: Str) -> Text {
+  "\t{"k".repeat(8)}{"h".repeat(8)}{"j".repeat(row)}{keys}\t\t"
+}
+
+// A stroke counts before the pen is lifted, and a box that's dropped never does. So the key that
+// ends either one leaves the warning as it was.
+fn expect_same_warning(program: HostProcess, begin: Str, end: Str) {
+  warned = warns_after(program, begin)
+
+  // Any key takes an answer away.
+  expect warns_after(program, end + "t") == warned
+}
+
+// Each visit begins and ends on the Paint screen, with nothing under way and the design saved.
+fn make_visit(edit program: HostProcess, visit: Visit) {
+  match visit {
+    :paint => program.type_text("b9l  ")
+    :paint_over => program.type_text("b2  ")
+    :draw_stroke => expect_same_warning(program, begin: "d5 j", end: " ")
+    :drop_box => expect_same_warning(program, begin: "b5 j", end: "u")
+    :clear => program.type_text("xy")
+    :flip_cover(:sky_over_sun) => program.type_text(on_inks(0, "l "))
+    :flip_cover(:sun_over_sky) => program.type_text(on_inks(1, " "))
+    :flip_cover(:pine_over_sky) => program.type_text(on_inks(5, " "))
+    :recolor(ink) => program.type_text(on_inks(ink, "e\t\x15#808080\r"))
+    :cover_by_color(ink) => program.type_text(on_inks(ink, "r"))
+    :resize_block => program.type_text("\t\t+\t")
+    :change_ridge => program.type_text("\t\t[\t")
+    :record => program.type_text("\t\tcy\t")
+    :take_back => program.type_text("\t\tCy\t")
+    :undo => program.type_text("u")
+    :redo => program.type_text("U")
+    :write => program.type_text("g")
+    :write_to_failing_disk(syncs) => {
+      set_disk_fault(:error_after(syncs), optional: true)
+      program.type_text("g")
+    }
+    :reopen | :reopen_with(_) => {
+      quit(program)
+      if visit is :reopen_with(stored) { put_guides(stored, saved_guides() else "") }
+      program = open_print()
+    }
+  }
+
+  wait(300ms)
+  set_disk_fault(:ok)
+}
+
+// This goes by the two files alone. Guides that can't be read are old too.
 fn folder_has_old_guides() -> Bool {
-  saved_guides() is some(kept) and guides_for(saved_design()) != kept
+  current = guides_for(saved_design())
+  io.exists("print/guides.html") and (current is none or saved_guides() != current)
 }
 
 test "the warning shows exactly when the folder's guides aren't the design's" (visits: Visits)
@@ -948,35 +984,10 @@ test "the warning shows exactly when the folder's guides aren't the design's" (v
   on_machine(() => {
     var program = open_print()
     for visit in [Visit.write] + visits {
-      var under_way: Bool? = none
-      match visit {
-        // A stroke counts before the pen is lifted, and a box that's dropped never does.
-        :move_pen => under_way = warns_after(program, "d5 j")
-        :start_box => under_way = warns_after(program, "b5 j")
-        :write_to_failing_disk(syncs) => set_disk_fault(:error_after(syncs), optional: true)
-        :reopen | :reopen_with(_) => {
-          quit(program)
-          kept = saved_guides() else ""
-          if visit is :reopen_with(stored) {
-            match stored {
-              :nothing => io.remove("print/guides.html")
-              :other_text => write_file("print/guides.html", "their guides")
-              :cut_short => write_file("print/guides.html", kept.trim_suffix(">"))
-            }
-          }
-
-          program = open_print()
-        }
-        else => {}
-      }
-
-      program.type_text(keys_for(visit))
-      wait(300ms)
-      set_disk_fault(:ok)
+      make_visit(edit program, visit)
 
       // Any key takes an answer away.
-      warns = warns_after(program, "t")
-      expect warns == folder_has_old_guides() and (under_way else warns) == warns
+      expect warns_after(program, "t") == folder_has_old_guides()
     }
   })
 }
@@ -1468,25 +1479,19 @@ test "c records exactly when the folder's guides aren't old, whoever last change
 ) with scenarios {
   set_time_limit(120s)
   on_machine(() => {
-    program = open_print()
-    var pages = List<Text>()
+    var program = open_print(), pages = List<Text>()
     for swap in [Swap.visit(:write), :visit(:paint)] + swaps {
       if swap is not :visit(_) { io.remove("print/guides.html") }
       match swap {
-        // These would need a box or a stroke to be under way.
-        :visit(:move_pen | :start_box) | :put(:nothing) => {}
-        :visit(visit) => program.type_text(keys_for(visit))
+        :visit(visit) => make_visit(edit program, visit)
         :put_earlier(which) => write_file("print/guides.html", pages[which % pages.size])
-        :put(:other_text) => write_file("print/guides.html", "their guides")
-        :put(:cut_short) => write_file("print/guides.html", pages[0].trim_suffix(">"))
+        :put(stored) => put_guides(stored, pages[0])
         :put_unreadable => io.make_folders("print/guides.html")
       }
 
       wait(300ms)
-      design = saved_design()
+      (design, is_old) = (saved_design(), folder_has_old_guides())
       if guides_for(design) is some(page) { pages.push_unique(page) }
-      is_old = io.exists("print/guides.html")
-        and (guides_for(design) is none or saved_guides() != guides_for(design))
       has_stage_left = plan.make(design) is :printable(steps) and steps.size > design.done.size
       expect warns_after(program, "\t\tcy") == is_old
       expect (saved_design().done != design.done) == (has_stage_left and not is_old)
