@@ -6,39 +6,19 @@ import server/scenarios {
   HostProcess, becomes_true, holds, power_loss, read_file, run_command, set_disk_fault,
   start_command, wait, write_file,
 }
-import ./guides
 import ./painter { Key, Keys, Painter }
 import ./picture { Picture }
 import ./plan
+import ./scenarios/machine {
+  Stop, cells_on, down, escape, expect_to_be_printed, guide_count, guides_for, harbor_with_box,
+  harbor_with_stroke, has_left_screen, old_guides_once_begun, on_machine, open_print,
+  open_with_sky_and_sun_done, paint_a_square, paint_the_box, press, put_design, question, quit,
+  right, said_at_exit, saved_design, saved_guides, saved_picture, saved_text, screen, start_a_box,
+  start_a_stroke, stops, warns_after,
+}
 import ./sessions { cells_of, home }
 import ./sketches { sketch }
 import ./inks
-
-// Clears the picture, and paints one red square.
-const paint_a_square = "xy{home}5  "
-
-fn on_machine(scene: fn()) { scenarios.run(main, autostart: false, scene) }
-
-fn frame_of(program: HostProcess) -> tui.Frame {
-  var pane = tui.Pane.new(80, 24, 0)
-  _ = pane.push(program.terminal_output().bytes)
-  pane.frame(0)
-}
-
-fn screen(program: HostProcess) -> Text { frame_of(program).text() }
-
-fn cells_on(program: HostProcess) -> List<List<(Char, tui.Style)>> { cells_of(frame_of(program)) }
-
-fn press(program: HostProcess, keys: Str, expected: Str) {
-  program.type_text(keys)
-  expect becomes_true(1s, () => screen(program).contains(expected))
-}
-
-fn open_print() -> HostProcess {
-  program = start_command("print", has_terminal: true)
-  press(program, "", "One Block, Many Colors")
-  program
-}
 
 // `press` takes longer than the wait before a save, so this leaves a stroke that's still unsaved.
 fn paint_at_the_last_moment(program: HostProcess) {
@@ -46,42 +26,6 @@ fn paint_at_the_last_moment(program: HostProcess) {
   wait(50ms)
   expect screen(program).contains("Order  Red") and saved_picture() == harbor.sketch()
 }
-
-fn quit(program: HostProcess) {
-  program.type_text("q")
-  expect program.wait_for_exit(1s) == 0
-}
-
-const leave_the_screen = "\x1b[?1049l"
-
-// Whether the terminal has been put back, at the end or for Ctrl-Z.
-fn has_left_screen(program: HostProcess) -> Bool {
-  program.terminal_output().contains(leave_the_screen)
-}
-
-fn said_at_exit(program: HostProcess) -> Text {
-  program.terminal_output().cut_text(leave_the_screen).1 else panic("the screen is still open")
-}
-
-// The last save has to fail for this reason, and the whole design be printed instead.
-fn expect_to_be_printed(program: HostProcess, design: Design, reason: Str = "") {
-  expect program.wait_for_exit(1s) == 1
-  said = said_at_exit(program).replace("\r\n", "\n")
-  expect said.contains(design_file.encode(design))
-  expect said.contains("can't save picture.json, so it's printed above") and said.contains(reason)
-}
-
-fn saved_text() -> Text {
-  read_file("print/picture.json") else panic("nothing is saved")
-}
-
-fn saved_design() -> Design { design_file.decode(saved_text()) }
-
-fn saved_picture() -> Picture { saved_design().picture }
-
-fn saved_guides() -> Text? { read_file("print/guides.html") }
-
-fn put_design(design: Design) { write_file("print/picture.json", design_file.encode(design)) }
 
 test "a new print starts with the harbor, and carries on where it was left" with scenarios {
   on_machine(() => {
@@ -156,27 +100,6 @@ test "a second Ctrl-C doesn't cut the last save short" with scenarios {
     program.signal(:int)
     expect program.wait_for_exit(10s) == 130 and saved_picture() == sketch(["4"])
   })
-}
-
-type Stop = key(Str) | signal(unix.SignalKind) | end_of_input
-
-// Every way to stop, and its exit code.
-const stops: List<(Stop, Int)> = [
-  (:key("q"), 0),
-  (:key("\x03"), 130),
-  (:end_of_input, 130),
-  (:signal(:term), 143),
-  (:signal(:hup), 129),
-  (:signal(:int), 130),
-  (:signal(:quit), 131),
-]
-
-fn Stop.send_to(self, program: HostProcess) {
-  match self {
-    :key(key) => program.type_text(key)
-    :signal(signal) => program.signal(signal)
-    :end_of_input => program.close_input()
-  }
 }
 
 test "no signal gets in the way of the last save, however the screen was closed" with scenarios {
@@ -512,8 +435,6 @@ test "it says so if there's no terminal" with scenarios {
   })
 }
 
-fn guide_count() -> Int { (saved_guides() else panic("no guides")).count("<h1>") }
-
 test "g writes a guide for every color, in place of the old ones" with scenarios {
   on_machine(() => {
     program = open_print()
@@ -554,22 +475,8 @@ test "g says why it wrote nothing" with scenarios {
   })
 }
 
-const escape = "\x1b"
-const right = "\x1b[C"
-const down = "\x1b[B"
-
-// These leave the pen down after five black squares, and a black box without its second corner.
-const start_a_stroke = "9d " + right.repeat(4)
-const start_a_box = "9b " + right.repeat(2) + down.repeat(2)
-
 const finish_the_shape = "No guides were written. Finish the shape on Paint, or drop it with Esc."
 const shape_left_out = "An unfinished shape was left out."
-
-fn harbor_with_stroke() -> Picture {
-  var painted = harbor.sketch()
-  for x in 18..=22 { painted.set(x, 15, 8) }
-  painted
-}
 
 test "a stroke whose pen is still down is saved at the end" with scenarios {
   (stop, exit_code) = each((Stop.key("q"), 0), (:key("\x03"), 130), (:signal(:hup), 129))
@@ -638,11 +545,6 @@ test "an unfinished shape is reported even if the last save fails" with scenario
   })
 }
 
-fn guides_for(design: Design) -> Text? {
-  :printable(steps) = plan.make(design) else return none
-  if steps.is_empty() { none } else { guides.document(design, steps).text() }
-}
-
 fn design_of(model: Painter) -> Design {
   Design { ..Design.new(model.picture()), done: model.done }
 }
@@ -684,8 +586,6 @@ test "what looks painted reaches the guides and the saved picture, whatever the 
     expect program.terminal_output().contains(shape_left_out) == model.has_unfinished_box()
   })
 }
-
-const question = "Clear the whole picture? y clears it, any other key keeps it."
 
 test "x and then q only closes the question, and Ctrl-C keeps the picture" with scenarios {
   on_machine(() => {
@@ -757,21 +657,6 @@ test "after x, every key but y closes the question, and does nothing else" with 
     expect_no_effect(program, "x", every_key.filter(key => key != "y"), pause: 300ms)
     expect saved_picture() == harbor.sketch()
   })
-}
-
-const old_guides = "The guides are out of date. New ones may not fit a block that's partly cut."
-
-const old_guides_once_begun =
-  "The guides are out of date. New ones will fit the stages that are done."
-
-// Types the keys, and says whether the screen then warns of old guides.
-fn warns_after(program: HostProcess, keys: Str) -> Bool {
-  program.type_text(keys)
-  wait(300ms)
-  expected = if saved_design().done.is_empty() { old_guides } else { old_guides_once_begun }
-  warns = screen(program).contains(expected)
-  expect screen(program).contains("The guides are out of date.") == warns
-  warns
 }
 
 test "a change of order makes the guides old on every screen, until it's undone" with scenarios {
@@ -992,11 +877,6 @@ test "the warning shows exactly when the folder's guides aren't the design's" (v
   })
 }
 
-fn open_with_sky_and_sun_done() -> HostProcess {
-  put_design(Design { ..Design.new(harbor.sketch()), done: [0, 1] })
-  open_print()
-}
-
 // This leaves the pen down, in Sun, over two squares of Red, four of Sky and two of Sun.
 const stroke_over_sky = "H2d Lll"
 const four_skipped = "4 squares can't change, because of the stages that are done."
@@ -1138,22 +1018,6 @@ test "after c or C, every key but y closes the question, and does nothing else" 
     expect_no_effect(program, asking, every_key.filter(key => key != "y"), pause: 300ms)
     expect saved_design().done == [0, 1]
   })
-}
-
-// Waits for the harbor to be saved, and then for 36 black squares on it.
-fn paint_the_box(program: HostProcess) {
-  wait(1s)
-  program.type_text("9 LJ ")
-  wait(1s)
-}
-
-fn harbor_with_box() -> Design {
-  var painted = harbor.sketch()
-  for y in 15..=20 {
-    for x in 18..=23 { painted.set(x, y, 8) }
-  }
-
-  Design.new(painted)
 }
 
 test "g saves the picture again, once the file that replaced it is moved away" with scenarios {
