@@ -144,6 +144,9 @@ pub fn saved_guides() -> Text? { read_file("print/guides.html") }
 
 pub fn guide_count() -> Int { (saved_guides() else panic("no guides")).count("<h1>") }
 
+// How many syncs succeed before a disk starts to fail.
+pub type Syncs = Int where 0 <= it <= 2
+
 // ## What to expect there
 
 pub fn guides_for(design: Design) -> Text? {
