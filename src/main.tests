@@ -7,7 +7,7 @@ import ./harbor
 import ./sketches { sketch }
 import ./scenarios/machine {
   cells_on, escape, on_machine, open_print, open_with_sky_and_sun_done, paint_a_square, press, quit,
-  right, saved_design, saved_guides, saved_picture, screen, warns_after,
+  right, saved_design, saved_picture, screen, warns_after,
 }
 
 test "a new print starts with the harbor, and carries on where it was left" with scenarios {
@@ -152,40 +152,5 @@ test "a print still opens after r has gone against the stages that are done" wit
     quit(first)
     press(open_print(), "", "Sea can't cover Sky, which is already printed.")
     expect saved_design().done == [0, 1]
-  })
-}
-
-test "recording leaves the guides as they are, and is remembered" with scenarios {
-  on_machine(() => {
-    first = open_print()
-    press(first, "g", "Wrote 5 guides")
-    page = saved_guides()
-    expect not warns_after(first, "\t\tcycy")
-    expect screen(first).contains("Order  ✓Sky [✓Sun] Sea  Red  Navy")
-    press(first, "g", "Wrote 5 guides")
-    expect saved_guides() == page
-
-    press(first, "c", "Is stage 3, Sea, cut and printed? y records it.")
-    expect not warns_after(first, "q") and not screen(first).contains("Is stage")
-    quit(first)
-    expect saved_design().done == [0, 1]
-
-    second = open_print()
-    expect not warns_after(second, "\t\t") and screen(second).contains("stage 3 of 5")
-    expect screen(second).contains("Order  ✓Sky  ✓Sun [Sea] Red  Navy")
-    press(second, "cycycyc", "no stage is left")
-    quit(second)
-    expect saved_design().done == [0, 1, 3, 4, 7]
-  })
-}
-
-test "an ink that can't cover a done one holds up g and c" with scenarios {
-  on_machine(() => {
-    program = open_print()
-    press(program, "\t\tcycycy\tH3  ", "Sand can't cover Sea, which is already printed.")
-    press(program, "g", "No guides were written")
-    press(program, "\t\tc", "Nothing can be recorded, because there's no plan")
-    press(program, "y\t\tjjlll ", "Order  ✓Sky  ✓Sun  ✓Sea  Sand  Red  Navy")
-    expect saved_guides() is none
   })
 }

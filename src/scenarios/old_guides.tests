@@ -1,7 +1,6 @@
 // The warning that the folder's guides are out of date, and how c goes by them.
 import io
 import server/scenarios { HostProcess, set_disk_fault, wait, write_file }
-import ../design
 import ../harbor
 import ../inks
 import ../plan
