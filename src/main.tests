@@ -1,4 +1,5 @@
-// These tests run the real main on a simulated machine, where waiting takes no time.
+// Opening a print, with the real main on a simulated machine. The rest of the tests that run it are
+// in src/scenarios, with a file for each subject.
 import extra/tui
 import server/scenarios { read_file, run_command, start_command, wait, write_file }
 import ./design { Design }
