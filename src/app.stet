@@ -22,6 +22,9 @@ pub data TinForm { ink: Ink, name: Text, hex: Text, problem: Text = "" }
 
 pub type Question = clear | record(Ink) | take_back(Ink)
 
+// What a key needs from the disk. The view only asks for it, and the view's caller does it.
+pub type Errand = save | write_guides | ask_to_record
+
 pub data App {
   work: Work,
   guides: KeptGuides,
@@ -41,6 +44,7 @@ pub data App {
   notice: Text = "",
   // How many squares the last key would have painted, but for the stages that are done.
   skipped: Size = 0,
+  errand: Errand? = none,
   // Why the latest changes aren't saved yet, if that has failed.
   save_problem: Text = "",
 }

@@ -99,19 +99,14 @@ fn State.save(edit self, path: Path) {
 }
 
 // After a failure the member can go on painting, and the save is tried again.
-fn autosave(edit state: State, path: Path) {
-  // Ctrl-Z goes on to suspend the program, and its timers, unless it only closes the question.
-  var is_suspending = false
-  ui.intercept_keys(event => {
-    is_suspending = event is :key(:char('z'), :ctrl)
-    false
-  })
+fn save_changes(edit state: State, path: Path) {
+  if not state.has_changes() { return }
+  state.save(path) catch e { state.app.save_problem = "Not saved: {e}" }
+}
 
-  if is_suspending and state.app.question is none { state.app.lift_pen() }
+fn autosave(edit state: State, path: Path) {
   if not state.has_changes() { return state.app.save_problem.clear() }
-  if ui.every("save", save_interval) or is_suspending {
-    state.save(path) catch e { state.app.save_problem = "Not saved: {e}" }
-  }
+  if ui.every("save", save_interval) { save_changes(edit state, path) }
 }
 
 fn save_at_exit(edit state: State, path: Path) {
@@ -210,6 +205,15 @@ fn write_guides(edit state: State, path: Path) -> Text {
   }
 }
 
+fn run_errand(edit state: State, path: Path) {
+  errand = state.app.errand.take() else return
+  match errand {
+    :save => save_changes(edit state, path)
+    :write_guides => state.app.notice = write_guides(edit state, path)
+    :ask_to_record => state.app.ask_to_record(folder.load_guides(path))
+  }
+}
+
 // The colors are the picture and not a decoration, so they're sent even under NO_COLOR.
 fn screen_options() -> ui.Options {
   palette: colors.ColorSupport = match terminal.palette(:output) {
@@ -230,11 +234,8 @@ fn run_on_screen(edit state: State, path: Path) -> (ui.Ending, unix.SignalKind?)
       (edit draft, edit provider) => with ui.View = edit provider {
         // This comes first, so that a warning that it clears isn't drawn.
         autosave(edit draft, path)
-        view.show(edit draft.app, () => folder.load_guides(path))
-        if ui.is_pressed(:char('g')) {
-          draft.app.lift_pen()
-          draft.app.notice = write_guides(edit draft, path)
-        }
+        view.show(edit draft.app)
+        run_errand(edit draft, path)
       },
     )
   })

@@ -21,17 +21,19 @@ pub fn app_with(rows: [Str], done: [Ink] = []) -> App {
 
 pub fn harbor_with(done: [Ink]) -> App { App.new(Design { ..Design.new(harbor.sketch()), done }) }
 
-pub fn frame_after(edit app: App, keys: Str, size: (Int, Int) = (80, 24)) -> Frame {
-  guides = app.guides.file
-  var session = ui.Session.new(size)
-  _ = session.render((edit provider) => with ui.View = edit provider {
-    view.show(edit app, () => guides)
-  })
-
-  session.send_keys(keys)
+// There's no disk, so c finds the guides as they were, and the other errands are dropped.
+fn render(edit session: ui.Session, edit app: App) -> Frame {
   session.render((edit provider) => with ui.View = edit provider {
-    view.show(edit app, () => guides)
+    view.show(edit app)
+    if app.errand.take() == :ask_to_record { app.ask_to_record(app.guides.file) }
   })
+}
+
+pub fn frame_after(edit app: App, keys: Str, size: (Int, Int) = (80, 24)) -> Frame {
+  var session = ui.Session.new(size)
+  _ = render(edit session, edit app)
+  session.send_keys(keys)
+  render(edit session, edit app)
 }
 
 // Types the keys, and returns the text on the screen.

@@ -30,9 +30,9 @@ fn checkers_beside(ink: Color, grays: [Color; 2], corks: [Color; 2]) -> [Color; 
   if grays.any(gray => gray.distance_to(ink) < 32) { corks } else { grays }
 }
 
-pub fn show(edit app: App, load_guides: fn() -> GuidesFile) {
+pub fn show(edit app: App) {
   adjust_measures(edit app)
-  if ui.is_pressed(:char('c')) { app.ask_to_record(load_guides()) }
+  if ui.is_pressed(:char('c')) { app.errand = :ask_to_record }
   if ui.is_pressed(:char('C')) { app.ask_to_take_back() }
   if app.work.plan.value is :printable(steps) and not steps.is_empty() {
     // The picture may have lost colors since this screen was last open.

@@ -18,8 +18,8 @@ const old_guides = "The guides are out of date. New ones may not fit a block tha
 const old_guides_once_begun =
   "The guides are out of date. New ones will fit the stages that are done."
 
-// The caller handles g, which needs the disk, and reads the guides for c.
-pub fn show(edit app: App, load_guides: fn() -> GuidesFile) {
+// A key that needs the disk leaves an errand in `app`, for the caller to take.
+pub fn show(edit app: App) {
   ui.intercept_keys(event => {
     // Alt with a key may close a question or edit a form's text, and otherwise does nothing.
     if event is :key(_, mods) and mods.has_alt and app.question is none { return app.form is none }
@@ -28,8 +28,14 @@ pub fn show(edit app: App, load_guides: fn() -> GuidesFile) {
     if app.notice == finish_the_shape and event is :key(:escape, :plain) { app.easel.cancel() }
     app.notice.clear()
 
-    // The caller has already lifted the pen for Ctrl-Z.
-    if event is not :key(:char('z'), :ctrl) { app.skipped = 0 }
+    // Ctrl-Z goes on to suspend the program, and its timers, unless it only closes the question.
+    if event is :key(:char('z'), :ctrl) {
+      if app.question is none { app.lift_pen() }
+      app.errand = :save
+    } else {
+      app.skipped = 0
+    }
+
     app.question.take() is some(question) and take_answer(edit app, question, event)
   })
 
@@ -47,7 +53,7 @@ pub fn show(edit app: App, load_guides: fn() -> GuidesFile) {
     ui.component(app.screen.name, () => match app.screen {
       :paint => paint_screen.show(edit app)
       :inks => inks_screen.show(edit app)
-      :stages => stages_screen.show(edit app, load_guides)
+      :stages => stages_screen.show(edit app)
     })
 
     if crowded_out(app) is some(notice) {
@@ -59,6 +65,11 @@ pub fn show(edit app: App, load_guides: fn() -> GuidesFile) {
     show_notice(app, columns)
     handle_keys(edit app)
   })
+
+  if ui.is_pressed(:char('g')) {
+    app.lift_pen()
+    app.errand = :write_guides
+  }
 }
 
 // Returns false for Ctrl-C, which goes on to stop the program.
