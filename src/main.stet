@@ -12,6 +12,7 @@ import extra/term_ui as ui
 import ./app { App }
 import ./design { Design }
 import ./design_file
+import ./errands
 import ./folder { Failure }
 import ./harbor
 import ./kept_guides { KeptGuides }
@@ -30,7 +31,10 @@ claim before folder.save(_, _) { folder.load returned _ }
 
 // Each write comes after a fresh look at picture.json, which found nobody else's work there.
 claim before folder.save(_, _) inside Saver.save { Saver.check returned _ }
-claim before folder.save_guides(_, _, _) inside write_guides { Saver.ensure_own_picture returned _ }
+
+claim before folder.save_guides(_, _, _) inside errands.write_guides {
+  Saver.ensure_own_picture returned _
+}
 
 // Nothing else touches a file.
 claim never uses files except [
@@ -65,55 +69,6 @@ fn report_unpainted(app: App) {
   if app.easel.is_drawing() { io.print_error("An unfinished shape was left out.") }
 }
 
-fn State.reload_guides(edit self, path: Path) {
-  @app.guides = KeptGuides.new(folder.load_guides(path), @app.work)
-}
-
-// Returns what to tell the member.
-fn write_guides(edit state: State, path: Path) -> Text {
-  // No guides are written while the screen shows a stroke or a shape that they'd leave out.
-  claim before folder.save_guides(_, _, _) { not (old state).app.easel.is_drawing() }
-
-  // Nor are any written without a picture beside them.
-  claim before folder.save_guides(_, _, _) {
-    folder.save returned _ or (last folder.load returned found and found is not none)
-  }
-
-  // A write that fails may have replaced the file all the same, so it's read back either way.
-  claim after folder.save_guides(_, _, _) returned _ { folder.load_guides called }
-  claim after folder.save_guides(_, _, _) failed { folder.load_guides called }
-
-  if state.app.easel.is_drawing() { return app.finish_the_shape }
-  work = state.app.work
-  match work.plan.value {
-    :impossible(_) | :blocked(_) => "No guides were written, because these colors can't be printed."
-    :printable([]) => "No guides were written, because the picture is blank."
-    :printable(steps) => {
-      {
-        state.saver.ensure_own_picture(work.design, path)
-        folder.save_guides(path, work.design.value, steps) catch e {
-          state.reload_guides(path)
-          fail e
-        }
-      } catch e {
-        return "No guides were written: {e}"
-      }
-
-      state.reload_guides(path)
-      "Wrote {steps.size.with_noun("guide", "guides")} to print from a browser: {folder.guides_path(path).display()}"
-    }
-  }
-}
-
-fn run_errand(edit state: State, path: Path) {
-  errand = state.app.errand.take() else return
-  match errand {
-    :save => state.saver.save_changes(edit state.app, path)
-    :write_guides => state.app.notice = write_guides(edit state, path)
-    :ask_to_record => state.app.ask_to_record(folder.load_guides(path))
-  }
-}
-
 // The colors are the picture and not a decoration, so they're sent even under NO_COLOR.
 fn screen_options() -> ui.Options {
   palette: colors.ColorSupport = match terminal.palette(:output) {
@@ -135,7 +90,9 @@ fn run_on_screen(edit state: State, path: Path) -> (ui.Ending, unix.SignalKind?)
         // This comes first, so that a warning that it clears isn't drawn.
         draft.saver.autosave(edit draft.app, path)
         view.show(edit draft.app)
-        run_errand(edit draft, path)
+        if draft.app.errand.take() is some(errand) {
+          errands.run(errand, edit draft.app, edit draft.saver, path)
+        }
       },
     )
   })
