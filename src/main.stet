@@ -2,22 +2,17 @@
 //
 // Plans a reduction print, in which one block is cut away between colors.
 import cli
-import colors
 import io
-import screen_io { ScreenIo }
 import sockets
-import terminal
 import unix
 import extra/term_ui as ui
 import ./app { App }
 import ./design { Design }
-import ./design_file
 import ./errands
 import ./folder { Failure }
 import ./harbor
-import ./kept_guides { KeptGuides }
 import ./saving { Saver }
-import ./view
+import ./window { Window }
 
 // Paints a picture, and plans how to print it from one block. The work is kept in FOLDER, and a new
 // one starts with a sketch of a harbor.
@@ -46,22 +41,17 @@ claim never uses files except [
   folder.save_guides,
 ]
 
-// How long the screen has to close after a signal such as SIGTERM.
-const time_to_stop = 5s
-
-type State { app: App, saver: Saver }
-
 // The save comes before the report, since standard error may block.
-fn wrap_up(edit state: State, path: Path) {
+fn wrap_up(edit window: Window, path: Path) {
   // The screen has told of any earlier stroke.
-  state.app.skipped = 0
-  state.app.lift_pen()
-  state.saver.save_at_exit(state.app, path) catch e {
-    report_unpainted(state.app)
+  window.app.skipped = 0
+  window.app.lift_pen()
+  window.saver.save_at_exit(window.app, path) catch e {
+    report_unpainted(window.app)
     fail e
   }
 
-  report_unpainted(state.app)
+  report_unpainted(window.app)
 }
 
 fn report_unpainted(app: App) {
@@ -69,63 +59,34 @@ fn report_unpainted(app: App) {
   if app.easel.is_drawing() { io.print_error("An unfinished shape was left out.") }
 }
 
-// The colors are the picture and not a decoration, so they're sent even under NO_COLOR.
-fn screen_options() -> ui.Options {
-  palette: colors.ColorSupport = match terminal.palette(:output) {
-    :true_color => :true_color
-    else => :ansi256
-  }
-
-  ui.Options { palette, uses_mouse: false }
-}
-
-// Takes over the terminal, runs the view until it ends, and then puts the terminal back. Also
-// returns the signal that stopped it, if one did.
-fn run_on_screen(edit state: State, path: Path) -> (ui.Ending, unix.SignalKind?) {
-  terminal.full_screen(time_to_stop, screen => with ScreenIo = screen.io() {
-    ui.run(
-      edit state,
-      screen_options(),
-      (edit draft, edit provider) => with ui.View = edit provider {
-        // This comes first, so that a warning that it clears isn't drawn.
-        draft.saver.autosave(edit draft.app, path)
-        view.show(edit draft.app)
-        if draft.app.errand.take() is some(errand) {
-          errands.run(errand, edit draft.app, edit draft.saver, path)
-        }
-      },
-    )
-  })
-}
-
-fn run_and_save(edit state: State, path: Path) -> (ui.Ending, unix.SignalKind?) {
+fn run_and_save(edit window: Window, path: Path) -> (ui.Ending, unix.SignalKind?) {
   // However the screen closes, there's a last save, and its failure isn't hidden.
-  claim after run_on_screen(_, _) returned _ { Saver.save_at_exit called }
-  claim after run_on_screen(_, _) failed { Saver.save_at_exit called }
+  claim after Window.run(_, _) returned _ { Saver.save_at_exit called }
+  claim after Window.run(_, _) failed { Saver.save_at_exit called }
   claim if succeeds { Saver.save_at_exit never failed }
 
-  outcome = run_on_screen(edit state, path) catch e {
-    wrap_up(edit state, path)
+  outcome = window.run(path) catch e {
+    wrap_up(edit window, path)
     fail Failure { message: "can't use the terminal: {e}" }
   }
 
-  wrap_up(edit state, path)
+  wrap_up(edit window, path)
   outcome
 }
 
 fn run(path: Path) -> ui.Ending {
-  claim never uses run_on_screen except [run_and_save]
+  claim never uses Window.run except [run_and_save]
   claim if succeeds { Saver.save_at_exit never failed }
 
   _lock = folder.reserve(path)
   loaded = folder.load(path)
   app = App.new(loaded else Design.new(harbor.sketch()), folder.load_guides(path))
-  var state = State { app, saver: Saver.new(loaded) }
+  var window = Window { app, saver: Saver.new(loaded) }
 
   // The screen still gets these signals while it's open. After that, they'd cut the last save
   // short.
   (ending, received) =
-    sockets.ignore_signals([:term, :hup, :int, :quit], () => run_and_save(edit state, path))
+    sockets.ignore_signals([:term, :hup, :int, :quit], () => run_and_save(edit window, path))
 
   // This takes the place of main's exit code, so it has to wait until the save has succeeded.
   if received is some(signal) { Signals.exit_with_signal(signal) }
