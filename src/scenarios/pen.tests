@@ -135,6 +135,18 @@ test "when Ctrl-Z lifts the pen, the squares that it skipped are told of afterwa
   })
 }
 
+test "Ctrl-Z takes an earlier answer away, but leaves a count of skipped squares" with scenarios {
+  on_machine(() => {
+    program = open_with_sky_and_sun_done()
+    press(program, stroke_over_sky + "g", "Wrote 5 guides")
+    program.type_text("\x1a")
+    wait(1s)
+    program.signal(:cont)
+    press(program, "", "q quit")
+    expect screen(program).contains(four_skipped) and not screen(program).contains("Wrote")
+  })
+}
+
 // ## Random keys
 
 fn design_of(model: Painter) -> Design {

@@ -76,6 +76,16 @@ test "a stroke is saved before Ctrl-Z suspends the program" with scenarios {
   })
 }
 
+test "Ctrl-Z saves at once, even when it only closes a question" with scenarios {
+  on_machine(() => {
+    program = open_print()
+    paint_at_the_last_moment(program)
+    program.type_text("x\x1a")
+    wait(50ms)
+    expect saved_picture() == sketch(["4"]) and not has_left_screen(program)
+  })
+}
+
 test "a stage that's recorded or taken back survives a power cut" with scenarios {
   (keys, done): (Str, List<inks.Ink>) = each(("cy", [0, 1, 3]), ("Cy", [0]))
   on_machine(() => {
