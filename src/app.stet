@@ -1,5 +1,6 @@
 // The state of the interface.
 import unicode
+import ./answer { Answer }
 import ./color { Color }
 import ./design { Design, Tally, Tin }
 import ./easel { Easel, Tool }
@@ -7,9 +8,6 @@ import ./inks { Ink }
 import ./kept_guides { GuidesFile, KeptGuides }
 import ./picture
 import ./work { Work }
-
-pub const finish_the_shape =
-  "No guides were written. Finish the shape on Paint, or drop it with Esc."
 
 pub table Screen | title: Str {
   paint          | "Paint"
@@ -32,7 +30,7 @@ pub data App {
   easel: Easel = Easel.new(),
   // Whether the painting screen marks the ridges that are too thin at any stage.
   marks_thin: Bool = false,
-  // What the next key answers.
+  // What the next key replies to.
   question: Question? = none,
   // The stage that the stages screen shows, or the last if the plan has fewer.
   stage: Size = 0,
@@ -40,10 +38,9 @@ pub data App {
   top: Ink = 0,
   below: Ink = 0,
   form: TinForm? = none,
-  // The answer to the last key, if it needed one.
-  notice: Text = "",
-  // How many squares the last key would have painted, but for the stages that are done.
-  skipped: Size = 0,
+  // What the last key had to say. There are two answers if g lifted the pen and squares were
+  // skipped.
+  answers: List<Answer> = [],
   errand: Errand? = none,
   // Why the latest changes aren't saved yet, if that has failed.
   save_problem: Text = "",
@@ -53,6 +50,8 @@ pub fn App.new(take design: Design, take guides: GuidesFile = :missing) -> App {
   work = Work.new(design)
   App { guides: KeptGuides.new(guides, work), stage: work.design.done.size, work }
 }
+
+pub fn App.say(edit self, take text: Text) { @answers.push(:message(text)) }
 
 // Compares the folder's guides with the design that g would draw, which has the pen's stroke in it.
 pub fn App.compare_guides(edit self) {
@@ -70,18 +69,29 @@ pub fn App.mark(edit self) {
   paint = @easel.paint
   var skipped: Size = 0
   @work.change((edit design) => skipped = design.draw(shape, paint))
-  @skipped = skipped
-}
-
-pub fn App.skipped_notice(self) -> Text? {
-  if @skipped == 0 { return none }
-  "{@skipped.with_noun("square", "squares")} can't change, because of the stages that are done."
+  if skipped > 0 { @answers.push(:skipped(skipped)) }
 }
 
 pub fn App.lift_pen(edit self) {
   claim not @easel.is_pen_down()
 
   if @easel.is_pen_down() { @mark() }
+}
+
+// The timer that saves will stop too. A count of skipped squares waits for the member to come back.
+pub fn App.prepare_to_suspend(edit self) {
+  @answers.retain(answer => answer is :skipped(_))
+  @lift_pen()
+  @errand = :save
+}
+
+// Stopping has answers of its own, as a key does, though there's no screen left to show them.
+pub fn App.prepare_to_stop(edit self) {
+  claim not @easel.is_pen_down()
+
+  @answers.clear()
+  @lift_pen()
+  if @easel.is_drawing() { @say("An unfinished shape was left out.") }
 }
 
 // Sets the coverings of the ink on the left from its color, as one step of undo.
@@ -92,7 +102,7 @@ pub fn App.cover_by_color(edit self) {
   ink = @top
   var tally = Tally {}
   @work.change((edit design) => tally = design.cover_by_color(ink))
-  @notice = tally_notice(tally)
+  @say(tally_notice(tally))
 }
 
 fn tally_notice(tally: Tally) -> Text {
@@ -108,7 +118,7 @@ fn tally_notice(tally: Tally) -> Text {
 
 pub fn App.ask_to_clear(edit self) {
   if not @work.design.done.is_empty() {
-    @notice = "The picture can't be cleared, because of the stages that are done."
+    @say("The picture can't be cleared, because of the stages that are done.")
   } else if @work.design.picture != picture.blank() {
     @question = :clear
   }
@@ -121,17 +131,17 @@ pub fn App.ask_to_record(edit self, take file: GuidesFile) {
 
   @guides = KeptGuides.new(file, @work)
   if @work.plan.value is not :printable(_) {
-    @notice = "Nothing can be recorded, because there's no plan for these colors."
+    @say("Nothing can be recorded, because there's no plan for these colors.")
     return
   }
 
   ink = @work.next_ink() else {
-    @notice = "Nothing can be recorded, because no stage is left."
+    @say("Nothing can be recorded, because no stage is left.")
     return
   }
 
   if @guides.are_old {
-    @notice = "Can't record it: the guides are out of date, and you may have cut from them."
+    @say("Can't record it: the guides are out of date, and you may have cut from them.")
     return
   }
 
@@ -142,7 +152,7 @@ pub fn App.ask_to_take_back(edit self) {
   if @work.design.done.last() is some(ink) {
     @question = :take_back(ink)
   } else {
-    @notice = "There's nothing to take back, because no stage is done."
+    @say("There's nothing to take back, because no stage is done.")
   }
 }
 

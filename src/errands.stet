@@ -1,5 +1,5 @@
 // Does what a key needs from the disk.
-import ./app { App, Errand, finish_the_shape }
+import ./app { App, Errand }
 import ./folder
 import ./kept_guides { KeptGuides }
 import ./saving { Saver }
@@ -7,13 +7,12 @@ import ./saving { Saver }
 pub fn run(errand: Errand, edit app: App, edit saver: Saver, path: Path) {
   match errand {
     :save => saver.save_changes(edit app, path)
-    :write_guides => app.notice = write_guides(edit app, edit saver, path)
+    :write_guides => write_guides(edit app, edit saver, path)
     :ask_to_record => app.ask_to_record(folder.load_guides(path))
   }
 }
 
-// Returns what to tell the member.
-fn write_guides(edit app: App, edit saver: Saver, path: Path) -> Text {
+fn write_guides(edit app: App, edit saver: Saver, path: Path) {
   // No guides are written while the screen shows a stroke or a shape that they'd leave out.
   claim before folder.save_guides(_, _, _) { not (old app).easel.is_drawing() }
 
@@ -26,24 +25,24 @@ fn write_guides(edit app: App, edit saver: Saver, path: Path) -> Text {
   claim after folder.save_guides(_, _, _) returned _ { folder.load_guides called }
   claim after folder.save_guides(_, _, _) failed { folder.load_guides called }
 
-  if app.easel.is_drawing() { return finish_the_shape }
-  work = app.work
+  if app.easel.is_drawing() { return app.answers.push(:finish_the_shape) }
+  (design, plan) = (app.work.design, app.work.plan)
   :printable(steps) =
-    work.plan.value else return "No guides were written, because these colors can't be printed."
+    plan.value else return app.say("No guides were written, because these colors can't be printed.")
+
   if steps.is_empty() {
-    return "No guides were written, because the picture is blank."
+    return app.say("No guides were written, because the picture is blank.")
   }
 
-  saver.ensure_own_picture(work.design, path) catch e { return "No guides were written: {e}" }
+  saver.ensure_own_picture(design, path) catch e { return app.say("No guides were written: {e}") }
 
-  answer = {
-    folder.save_guides(path, work.design.value, steps)
+  {
+    folder.save_guides(path, design.value, steps)
     count = steps.size.with_noun("guide", "guides")
-    "Wrote {count} to print from a browser: {folder.guides_path(path).display()}"
+    app.say("Wrote {count} to print from a browser: {folder.guides_path(path).display()}")
   } catch e {
-    "No guides were written: {e}"
+    app.say("No guides were written: {e}")
   }
 
-  app.guides = KeptGuides.new(folder.load_guides(path), work)
-  answer
+  app.guides = KeptGuides.new(folder.load_guides(path), app.work)
 }

@@ -50,7 +50,7 @@ fn handle_keys(edit app: App) {
   (top, below) = (app.top, app.below)
   if top != below and (ui.is_pressed(:char(' ')) or ui.is_pressed(:enter)) {
     if progress.was_printed_over(app.work.design.done, top, below) {
-      app.notice = "That can't change, because both stages are done, and one ink covered the other."
+      app.say("That can't change, because both stages are done, and one ink covered the other.")
     } else {
       // allow(slow-guard): the done stages are checked once for each key.
       app.work.change(

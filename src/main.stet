@@ -43,20 +43,17 @@ claim never uses files except [
 
 // The save comes before the report, since standard error may block.
 fn wrap_up(edit window: Window, path: Path) {
-  // The screen has told of any earlier stroke.
-  window.app.skipped = 0
-  window.app.lift_pen()
+  window.app.prepare_to_stop()
   window.saver.save_at_exit(window.app, path) catch e {
-    report_unpainted(window.app)
+    print_answers(window.app)
     fail e
   }
 
-  report_unpainted(window.app)
+  print_answers(window.app)
 }
 
-fn report_unpainted(app: App) {
-  if app.skipped_notice() is some(notice) { io.print_error(notice) }
-  if app.easel.is_drawing() { io.print_error("An unfinished shape was left out.") }
+fn print_answers(app: App) {
+  for answer in app.answers { io.print_error(answer.words()) }
 }
 
 fn run_and_save(edit window: Window, path: Path) -> (ui.Ending, unix.SignalKind?) {

@@ -77,7 +77,8 @@ fn expect_box_painted(edit app: App, patch: Patch, printings: [Printing]) {
     _ = press(edit app, "b ")
   }
 
-  expect app.work.design.picture == expected and app.skipped == skipped
+  expect app.work.design.picture == expected
+  expect app.answers == if skipped == 0 { [] } else { [:skipped(skipped)] }
 }
 
 type Action =

@@ -56,7 +56,9 @@ fn adjust_measures(edit app: App) {
   for (key, by) in [(Char('-'), -1), ('+', 1), ('=', 1)] {
     if not ui.is_pressed(:char(key)) { continue }
     app.work.change((edit design) => if not design.done.is_empty() {
-      app.notice = "The block's size can't change, because of the stages that are done."
+      app.answers.push(
+        :message("The block's size can't change, because of the stages that are done.")
+      )
     } else if SquareMm.of(square_mm + by) is some(mm) {
       design.measures.square_mm = mm
     })

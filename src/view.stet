@@ -1,9 +1,9 @@
 // What every screen shows, and the keys that work on all of them.
 import extra/term_ui as ui
 import extra/tui { Run, Style }
-import ./app { App, Question, Screen, finish_the_shape }
+import ./app { App, Question, Screen }
+import ./design { Design }
 import ./inks_screen
-import ./kept_guides { GuidesFile }
 import ./paint_screen
 import ./picture
 import ./stages_screen
@@ -20,50 +20,26 @@ const old_guides_once_begun =
 
 // A key that needs the disk leaves an errand in `app`, for the caller to take.
 pub fn show(edit app: App) {
-  ui.intercept_keys(event => {
-    // Alt with a key may close a question or edit a form's text, and otherwise does nothing.
-    if event is :key(_, mods) and mods.has_alt and app.question is none { return app.form is none }
-
-    // That notice offers Esc on every screen.
-    if app.notice == finish_the_shape and event is :key(:escape, :plain) { app.easel.cancel() }
-    app.notice.clear()
-
-    // Ctrl-Z goes on to suspend the program, and its timers, unless it only closes the question.
-    if event is :key(:char('z'), :ctrl) {
-      if app.question is none { app.lift_pen() }
-      app.errand = :save
-    } else {
-      app.skipped = 0
-    }
-
-    app.question.take() is some(question) and take_answer(edit app, question, event)
-  })
-
+  ui.intercept_keys(event => intercept(edit app, event))
   if ui.is_pressed(:char('q')) { ui.quit() }
   app.compare_guides()
   ui.with_size((columns, rows) => {
-    // The other keys are off, so that nobody paints where they can't see.
-    if columns < min_columns or rows < min_rows {
+    // In a small window the screens' keys are off, so that nobody paints where they can't see.
+    fits = columns >= min_columns and rows >= min_rows
+    if fits {
+      show_screen(edit app)
+    } else {
       ui.text("Make this window at least {min_columns} by {min_rows}, or press q to quit.")
-      if crowded_out(app) is some(notice) { ui.label(notice, style: widgets.strong) }
-      return show_notice(app, columns)
     }
 
-    show_header(app.screen)
-    ui.component(app.screen.name, () => match app.screen {
-      :paint => paint_screen.show(edit app)
-      :inks => inks_screen.show(edit app)
-      :stages => stages_screen.show(edit app)
-    })
-
-    if crowded_out(app) is some(notice) {
-      ui.label(notice, style: widgets.strong)
-    } else {
+    // The last row only has room for one answer.
+    if app.answers is [first, _] {
+      ui.label(first.words(), style: widgets.strong)
+    } else if fits {
       show_keys(app.screen)
     }
 
-    show_notice(app, columns)
-    handle_keys(edit app)
+    show_last_row(app, columns)
   })
 
   if ui.is_pressed(:char('g')) {
@@ -72,18 +48,49 @@ pub fn show(edit app: App) {
   }
 }
 
-// Returns false for Ctrl-C, which goes on to stop the program.
-fn take_answer(edit app: App, question: Question, event: tui.Event) -> Bool {
-  if event is :key(:char('y'), :plain) {
-    match question {
+// Sees each key before any screen does. Returns true if the key is to go no further.
+fn intercept(edit app: App, event: tui.Event) -> Bool {
+  if app.question.take() is some(question) { return take_reply(edit app, question, event) }
+  match event {
+    // Alt with a key may edit a form's text, and otherwise does nothing.
+    :key(_, mods) if mods.has_alt => return app.form is none
+    :key(:char('z'), :ctrl) => app.prepare_to_suspend()
+    :key(:escape, :plain) if app.answers.has(:finish_the_shape) => {
+      app.easel.cancel()
+      app.answers.clear()
+    }
+    else => app.answers.clear()
+  }
+
+  false
+}
+
+// Any key closes a question, and only Ctrl-C goes further, to stop the program.
+fn take_reply(edit app: App, question: Question, event: tui.Event) -> Bool {
+  match event {
+    :key(:char('y'), :plain) => match question {
       // allow(slow-guard): the done stages are checked once for each key.
       :clear => app.work.change((edit design) => design.picture = picture.blank())
       :record(_) => app.work.record()
       :take_back(_) => app.work.take_back()
     }
+    :key(:char('z'), :ctrl) => app.errand = :save
+    :key(:char('c'), :ctrl) => return false
+    else => {}
   }
 
-  event is not :key(:char('c'), :ctrl)
+  true
+}
+
+fn show_screen(edit app: App) {
+  show_header(app.screen)
+  ui.component(app.screen.name, () => match app.screen {
+    :paint => paint_screen.show(edit app)
+    :inks => inks_screen.show(edit app)
+    :stages => stages_screen.show(edit app)
+  })
+
+  handle_keys(edit app)
 }
 
 fn show_header(current: Screen) {
@@ -113,11 +120,6 @@ fn show_keys(screen: Screen) {
   )
 }
 
-// When g lifts the pen there may be two answers, and the last row only has room for g's.
-fn crowded_out(app: App) -> Text? {
-  if app.notice.is_empty() { none } else { app.skipped_notice() }
-}
-
 fn wording(question: Question, names: [Text], done: Size) -> Text {
   match question {
     :clear => clear_question
@@ -126,34 +128,38 @@ fn wording(question: Question, names: [Text], done: Size) -> Text {
   }
 }
 
-// A failed save leaves half of the row for a notice, and more for a question.
-fn show_notice(app: App, columns: Size) {
+// A failed save may take a fifth of this row beside a question, half of it beside an answer, and
+// otherwise all of it. The warning of old guides gives way to any of those.
+fn show_last_row(app: App, columns: Size) {
   design = app.work.design.value
-  answer = if app.notice.is_empty() { app.skipped_notice() else "" } else { app.notice }
-  if app.guides.are_old
-      and app.question is none
-      and answer.is_empty()
-      and app.save_problem.is_empty() {
-    return ui.label(
-      if design.done.is_empty() { old_guides } else { old_guides_once_begun },
-      style: widgets.alarm,
-    )
-  }
-
-  shares = if app.question is not none { 5 } else if answer.is_empty() { 1 } else { 2 }
-  problem = tui.truncate(app.save_problem, columns / shares)
-  gap = if problem.is_empty() { "" } else { "  " }
   if app.question is some(question) {
-    return ui.row(() => {
-      ui.label(problem + gap, style: widgets.alarm)
-      widgets.sentence(design, widgets.strong, names => wording(question, names, design.done.size))
-    })
+    show_question(design, question, problem: tui.truncate(app.save_problem, columns / 5))
+  } else if app.answers.last() is some(answer) {
+    show_answer(answer.words(), problem: tui.truncate(app.save_problem, columns / 2))
+  } else if app.guides.are_old and app.save_problem.is_empty() {
+    warning = if design.done.is_empty() { old_guides } else { old_guides_once_begun }
+    ui.label(warning, style: widgets.alarm)
+  } else {
+    show_answer("", problem: tui.truncate(app.save_problem, columns))
   }
+}
 
+fn gap_after(problem: Str) -> Str {
+  if problem.is_empty() { "" } else { "  " }
+}
+
+fn show_question(design: Design, question: Question, problem: Str) {
+  ui.row(() => {
+    ui.label(problem + gap_after(problem), style: widgets.alarm)
+    widgets.sentence(design, widgets.strong, names => wording(question, names, design.done.size))
+  })
+}
+
+fn show_answer(words: Str, problem: Str) {
   ui.styled_text(
     [
       Run { text: problem, style: widgets.alarm },
-      Run { text: gap + answer, style: widgets.strong },
+      Run { text: gap_after(problem) + words, style: widgets.strong },
     ],
     wraps: false,
   )

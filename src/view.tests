@@ -12,19 +12,19 @@ test "a window that's too small says so, and takes no paint" {
   expect app.work.design.picture == app_with([]).work.design.picture
 }
 
-test "a notice doesn't hide a failed save" {
-  var app = App { ..app_with([]), notice: "Wrote 2 guides", save_problem: "Not saved" }
+test "an answer doesn't hide a failed save" {
+  var app = App { ..app_with([]), answers: [:message("Wrote 2 guides")], save_problem: "Not saved" }
   expect frame_after(edit app, "").text().contains("Not saved  Wrote 2 guides")
 }
 
-test "a failed save and a notice both show, whatever the window and the folder's name" {
+test "a failed save and an answer both show, whatever the window and the folder's name" {
   size = each((80, 24), (79, 24), (80, 10), (50, 5), (221, 55))
   folder = "harbor/".repeat(each(1, 6, 40))
   var app = App {
     ..app_with(["0"]),
     screen: each(Screen.all),
     save_problem: "Not saved: {folder}picture.json: the disk is full",
-    notice: "No guides were written: {folder}guides.html: the disk is full",
+    answers: [:message("No guides were written: {folder}guides.html: the disk is full")],
   }
 
   screen = frame_after(edit app, "", size).text()
@@ -48,14 +48,14 @@ test "the warning of old guides fits on every screen, with a form, a clash or no
 
 test "the warning of old guides gives way to a failed save, a question or an answer" {
   var app = app_with_old_guides()
-  match each(0..3) {
-    0 => app.save_problem = "Not saved"
-    1 => app.question = :clear
-    else => app.notice = "No guides were written"
+  shown = each("Not saved", "No guides were written", clear_question)
+  match shown {
+    "Not saved" => app.save_problem = shown
+    "No guides were written" => app.say(shown)
+    else => app.question = :clear
   }
 
-  expect frame_after(edit app, "").text().lines()[23].trim()
-    == if app.question is not none { clear_question } else { app.save_problem + app.notice }
+  expect frame_after(edit app, "").text().lines()[23].trim() == shown
   app.save_problem.clear()
   expect press(edit app, "l").contains(old_guides)
 }
