@@ -7,6 +7,7 @@ import ./easel { Easel, Tool }
 import ./inks { Ink }
 import ./kept_guides { GuidesFile, KeptGuides }
 import ./picture
+import ./progress { Change }
 import ./work { Work }
 
 pub table Screen | title: Str {
@@ -38,8 +39,7 @@ pub data App {
   top: Ink = 0,
   below: Ink = 0,
   form: TinForm? = none,
-  // What the last key had to say. There are two answers if g lifted the pen and squares were
-  // skipped.
+  // What the last key had to say. Only g, if the stroke that it lifts skips squares, has two.
   answers: List<Answer> = [],
   errand: Errand? = none,
   // Why the latest changes aren't saved yet, if that has failed.
@@ -78,7 +78,8 @@ pub fn App.lift_pen(edit self) {
   if @easel.is_pen_down() { @mark() }
 }
 
-// The timer that saves will stop too. A count of skipped squares waits for the member to come back.
+// Ctrl-Z stops the timer that saves, so this asks for a save now. A count of skipped squares stays
+// on the screen for when the member comes back.
 pub fn App.prepare_to_suspend(edit self) {
   @answers.retain(answer => answer is :skipped(_))
   @lift_pen()
@@ -102,26 +103,19 @@ pub fn App.cover_by_color(edit self) {
   ink = @top
   var tally = Tally {}
   @work.change((edit design) => tally = design.cover_by_color(ink))
-  @say(tally_notice(tally))
+  @answers.push(:covered_by_color(tally))
 }
 
-fn tally_notice(tally: Tally) -> Text {
-  changed = "{tally.changed.with_noun("covering", "coverings")} changed."
-  refusal = "can't change, because of the stages that are done."
-  match (tally.changed, tally.kept) {
-    (0, 0) => "The coverings already follow this ink's color."
-    (_, 0) => changed
-    (0, kept) => "{kept.with_noun("covering", "coverings")} {refusal}"
-    (_, kept) => "{changed} {kept} {refusal}"
-  }
+// Makes the change as one step of undo, or says why the done stages forbid it.
+pub fn App.make_change(edit self, change: Change) {
+  var is_allowed = false
+  @work.change((edit design) => is_allowed = design.apply(change))
+  if not is_allowed { @answers.push(:forbidden(change)) }
 }
 
 pub fn App.ask_to_clear(edit self) {
-  if not @work.design.done.is_empty() {
-    @say("The picture can't be cleared, because of the stages that are done.")
-  } else if @work.design.picture != picture.blank() {
-    @question = :clear
-  }
+  if progress.forbids(@work.design.done, :clear) { return @answers.push(:forbidden(:clear)) }
+  if @work.design.picture != picture.blank() { @question = :clear }
 }
 
 // `file` is guides.html as it is now, since another program may have changed it.
@@ -153,6 +147,14 @@ pub fn App.ask_to_take_back(edit self) {
     @question = :take_back(ink)
   } else {
     @say("There's nothing to take back, because no stage is done.")
+  }
+}
+
+pub fn App.agree_to(edit self, question: Question) {
+  match question {
+    :clear => @make_change(:clear)
+    :record(_) => @work.record()
+    :take_back(_) => @work.take_back()
   }
 }
 

@@ -3,8 +3,8 @@ import ./color { Color, paper_color, rgb }
 import ./grid { Column, Row }
 import ./inks { Coverage, Ink, ink_count }
 import ./picture { Paint, Picture }
-import ./progress
-import ./ridges { Measures }
+import ./progress { Change }
+import ./ridges { Measures, SquareMm }
 import ./shapes { Point, Shape }
 
 pub data Tin { name: Text, color: Color }
@@ -88,6 +88,22 @@ pub fn Design.draw(edit self, shape: Shape, paint: Paint) -> Size {
 
   @picture = painted
   skipped.size
+}
+
+// Returns false if the done stages forbid it. A size that would be out of range is left as it is.
+pub fn Design.apply(edit self, change: Change) -> Bool {
+  claim keeps_done_stages(old self, self)
+
+  if progress.forbids(@done, change) { return false }
+  match change {
+    :clear => @picture = picture.blank()
+    :resize_block(by) => if SquareMm.of(@measures.square_mm + by) is some(mm) {
+      @measures.square_mm = mm
+    }
+    :flip_covering(top, below) => @coverage.set(top, below, not @coverage.can_cover(top, below))
+  }
+
+  true
 }
 
 // Nothing differs but coverings between this ink and another.

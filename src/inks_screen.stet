@@ -6,7 +6,6 @@ import ./color { Color }
 import ./design { Design }
 import ./inks { Ink, ink_count }
 import ./picture
-import ./progress
 import ./widgets { chip, muted, plain }
 
 const name_columns = 16
@@ -49,14 +48,7 @@ fn handle_keys(edit app: App) {
 
   (top, below) = (app.top, app.below)
   if top != below and (ui.is_pressed(:char(' ')) or ui.is_pressed(:enter)) {
-    if progress.was_printed_over(app.work.design.done, top, below) {
-      app.say("That can't change, because both stages are done, and one ink covered the other.")
-    } else {
-      // allow(slow-guard): the done stages are checked once for each key.
-      app.work.change(
-        (edit design) => design.coverage.set(top, below, not design.coverage.can_cover(top, below))
-      )
-    }
+    app.make_change(:flip_covering(top, below))
   }
 
   if ui.is_pressed(:char('r')) { app.cover_by_color() }

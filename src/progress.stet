@@ -14,6 +14,18 @@ pub fn was_printed_over(done: [Ink], top: Ink, below: Ink) -> Bool {
   done.find(top) is some(at) and done[..at].has(below)
 }
 
+// The changes that the done stages may forbid outright. Painting and setting an ink's coverings
+// from its color aren't among them, since they do as much as `is_fixed` and `was_printed_over`
+// allow.
+pub type Change = clear | resize_block(by: Int) | flip_covering(top: Ink, below: Ink)
+
+pub fn forbids(done: [Ink], change: Change) -> Bool {
+  match change {
+    :clear | :resize_block(_) => not done.is_empty()
+    :flip_covering(top, below) => was_printed_over(done, top, below)
+  }
+}
+
 // Each ink was printed once, over inks that it can cover, and from a block with something raised.
 pub fn could_have_happened(done: [Ink], picture: Picture, coverage: Coverage) -> Bool {
   is_in_order = every later in 0..done.size {

@@ -52,18 +52,11 @@ pub fn show(edit app: App) {
 
 // A key that would take a measure out of its range does nothing.
 fn adjust_measures(edit app: App) {
-  Measures { square_mm, ridge_mm } = app.work.design.measures
   for (key, by) in [(Char('-'), -1), ('+', 1), ('=', 1)] {
-    if not ui.is_pressed(:char(key)) { continue }
-    app.work.change((edit design) => if not design.done.is_empty() {
-      app.answers.push(
-        :message("The block's size can't change, because of the stages that are done.")
-      )
-    } else if SquareMm.of(square_mm + by) is some(mm) {
-      design.measures.square_mm = mm
-    })
+    if ui.is_pressed(:char(key)) { app.make_change(:resize_block(by)) }
   }
 
+  ridge_mm = app.work.design.measures.ridge_mm
   for (key, by) in [(Char('['), -1), (']', 1)] {
     if ui.is_pressed(:char(key)) and RidgeMm.of(ridge_mm + by) is some(mm) {
       app.work.change((edit design) => design.measures.ridge_mm = mm)

@@ -5,7 +5,6 @@ import ./app { App, Question, Screen }
 import ./design { Design }
 import ./inks_screen
 import ./paint_screen
-import ./picture
 import ./stages_screen
 import ./widgets
 
@@ -68,12 +67,7 @@ fn intercept(edit app: App, event: tui.Event) -> Bool {
 // Any key closes a question, and only Ctrl-C goes further, to stop the program.
 fn take_reply(edit app: App, question: Question, event: tui.Event) -> Bool {
   match event {
-    :key(:char('y'), :plain) => match question {
-      // allow(slow-guard): the done stages are checked once for each key.
-      :clear => app.work.change((edit design) => design.picture = picture.blank())
-      :record(_) => app.work.record()
-      :take_back(_) => app.work.take_back()
-    }
+    :key(:char('y'), :plain) => app.agree_to(question)
     :key(:char('z'), :ctrl) => app.errand = :save
     :key(:char('c'), :ctrl) => return false
     else => {}
