@@ -93,9 +93,9 @@ test "t marks a mast where it was painted, and t again takes the marks off" {
 fn thin_in_picture(design: Design, order: [inks.Ink]) -> Set<(Int, Int)> {
   side = design.measures.ridge_mm.ceil_div(design.measures.square_mm)
   var thin = Set<(Int, Int)>()
-  for done in 0..order.size {
+  for stage in 0..order.size {
     inked =
-      Grid.filled_by((x, y) => design.picture.at(x, y) is some(ink) and order[done..].has(ink))
+      Grid.filled_by((x, y) => design.picture.at(x, y) is some(ink) and order[stage..].has(ink))
     var at_risk = copy inked
     for top in 0..=30 - side {
       for left in 0..=36 - side {

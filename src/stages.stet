@@ -56,26 +56,24 @@ pub fn print_in_order(painted: Picture, order: [Ink]) -> List<Stage> {
   var stages = List<Stage>()
   var block: Block = Grid.filled_by((_, _) => :raised), paper = picture.blank()
   var finished: Paint = none
-  for done, ink in order {
-    invariant stages.size == done and every i in 0..done { stages[i].ink == order[i] }
-    invariant if done == 0 {
+  for at, ink in order {
+    invariant stages.size == at and every i in 0..at { stages[i].ink == order[i] }
+    invariant if at == 0 {
       finished is none
         and every x: Column, y: Row { block.at(x, y) is :raised and paper.at(x, y) is none }
     } else {
-      finished == order[done - 1]
-        and block == stages[done - 1].block
-        and paper == stages[done - 1].paper
+      finished == order[at - 1] and block == stages[at - 1].block and paper == stages[at - 1].paper
     }
 
-    invariant every later in 0..done {
+    invariant every later in 0..at {
       every earlier in 0..later { stays_gone(stages[earlier].block, stages[later].block) }
     }
 
-    invariant every i in 0..done { shows_its_cuts(stages, i) }
-    invariant every i in 0..done { prints_its_mirror_image(stages, i) }
-    invariant every i in 0..done { holds_what_remains(stages[i].block, painted, order[..i]) }
-    invariant every i in 0..done { shows_colors(stages[i].paper, painted, order[..i + 1]) }
-    invariant shows_colors(paper, painted, order[..done])
+    invariant every i in 0..at { shows_its_cuts(stages, i) }
+    invariant every i in 0..at { prints_its_mirror_image(stages, i) }
+    invariant every i in 0..at { holds_what_remains(stages[i].block, painted, order[..i]) }
+    invariant every i in 0..at { shows_colors(stages[i].paper, painted, order[..i + 1]) }
+    invariant shows_colors(paper, painted, order[..at])
 
     block = carve(block, painted, finished)
     paper = press(block, ink, paper)

@@ -3,6 +3,7 @@ import extra/term_ui as ui
 import extra/tui { Run, Style }
 import ./app { App, Question, Screen }
 import ./design { Design }
+import ./inks { Ink }
 import ./inks_screen
 import ./paint_screen
 import ./stages_screen
@@ -114,11 +115,11 @@ fn show_keys(screen: Screen) {
   )
 }
 
-fn wording(question: Question, names: [Text], done: Size) -> Text {
+fn wording(question: Question, names: [Text], done: [Ink]) -> Text {
   match question {
     :clear => clear_question
-    :record(ink) => "Is stage {done + 1}, {names[ink]}, cut and printed? y records it."
-    :take_back(ink) => "Take back stage {done}, {names[ink]}? y takes it back."
+    :record(ink) => "Is stage {done.size + 1}, {names[ink]}, cut and printed? y records it."
+    :take_back(ink) => "Take back stage {done.size}, {names[ink]}? y takes it back."
   }
 }
 
@@ -145,7 +146,7 @@ fn gap_after(problem: Str) -> Str {
 fn show_question(design: Design, question: Question, problem: Str) {
   ui.row(() => {
     ui.label(problem + gap_after(problem), style: widgets.alarm)
-    widgets.sentence(design, widgets.strong, names => wording(question, names, design.done.size))
+    widgets.sentence(design, widgets.strong, names => wording(question, names, design.done))
   })
 }
 
