@@ -9,8 +9,8 @@ test "Space says whether one ink covers another, and the order follows" {
   var app = app_with(["01"])
   expect press(edit app, "\tj").contains("Sun can cover Sky.")
 
-  stuck = press(edit app, " ")
-  expect stuck.contains("Sun can't cover Sky.") and stuck.contains("No order can print")
+  deadlocked = press(edit app, " ")
+  expect deadlocked.contains("Sun can't cover Sky.") and deadlocked.contains("No order can print")
   expect press(edit app, "kl ").contains("Order  Sun  Sky")
   expect press(edit app, "uu").contains("Order  Sky  Sun")
 }
@@ -182,8 +182,8 @@ test "r leaves the coverings between other inks alone" {
 test "r works without a plan, and can bring it back" {
   var app = harbor_with([])
   expect press(edit app, "\tj ").contains("No order can print")
-  stuck = app.work.design
-  expect answer_on(press(edit app, "jjjr")) == already_follow and app.work.design == stuck
+  deadlocked = app.work.design
+  expect answer_on(press(edit app, "jjjr")) == already_follow and app.work.design == deadlocked
 
   screen = press(edit app, "kkkr")
   expect answer_on(screen) == "1 covering changed."

@@ -2,13 +2,19 @@
 //
 // A stage inks everything that's still raised, which is its own color and all the later ones. So
 // each ink lands on top of every ink before it, wherever the two are in the picture.
+//
+// There are two reasons why there may be no order:
+// - A *blockage* is an ink that's waiting, and that can't cover one that's already printed.
+// - A *deadlock* is among the waiting inks alone. None of them can go first, since another of them
+//   couldn't cover it. The member is only shown a *ring* from it, which is the fewest of its inks
+//   that are still a deadlock (src/rings.stet).
 import ./inks { Coverage, Ink }
 
 pub type Schedule =
   // The inks, from the first printed to the last.
   | order(List<Ink>)
-  // Some inks of which none can go first, since another of them couldn't cover it.
-  | deadlock(List<Ink>)
+  // The inks that were still waiting when none could go next.
+  | deadlocked(List<Ink>)
 
 pub spec fn is_printable(order: [Ink], coverage: Coverage) -> Bool {
   every later in 0..order.size {
@@ -29,7 +35,7 @@ pub fn can_go_first(ink: Ink, waiting: [Ink], coverage: Coverage) -> Bool {
   waiting.all(other => other == ink or coverage.can_cover(other, ink))
 }
 
-// An ink that's waiting, and one that's already printed and that it can't cover.
+// `top` is waiting, and can't cover `printed`.
 pub data Blockage { top: Ink, printed: Ink }
 
 pub spec fn is_covered(printed: Ink, waiting: [Ink], coverage: Coverage) -> Bool {
@@ -70,8 +76,8 @@ pub fn find_blockage(done: [Ink], waiting: [Ink], coverage: Coverage) -> Blockag
 pub fn schedule(wanted: [Ink], coverage: Coverage) -> Schedule {
   claim if result is :order(order) { is_permutation(order, wanted) }
   claim if result is :order(order) { is_printable(order, coverage) }
-  claim if result is :deadlock(stuck) {
-    is_deadlock(stuck, coverage) and every ink in stuck { wanted.has(ink) }
+  claim if result is :deadlocked(deadlock) {
+    is_deadlock(deadlock, coverage) and every ink in deadlock { wanted.has(ink) }
   }
 
   claim terminates
@@ -85,8 +91,8 @@ pub fn schedule(wanted: [Ink], coverage: Coverage) -> Schedule {
 
     decreases waiting.size
 
-    next =
-      waiting.find_where(ink => can_go_first(ink, waiting, coverage)) else return :deadlock(waiting)
+    next = waiting.find_where(ink => can_go_first(ink, waiting, coverage))
+      else return :deadlocked(waiting)
 
     order.push(waiting.remove(next))
   }
@@ -95,14 +101,14 @@ pub fn schedule(wanted: [Ink], coverage: Coverage) -> Schedule {
 }
 
 // A deadlock is never a false alarm: no order that has those inks in it can be printed.
-pub proof fn no_order_escapes_a_deadlock(stuck: [Ink], order: [Ink], coverage: Coverage) {
-  require is_deadlock(stuck, coverage), every ink in stuck { order.has(ink) }
+pub proof fn no_order_escapes_a_deadlock(deadlock: [Ink], order: [Ink], coverage: Coverage) {
+  require is_deadlock(deadlock, coverage), every ink in deadlock { order.has(ink) }
   claim not is_printable(order, coverage)
 
-  prove order.has(stuck[0])
+  prove order.has(deadlock[0])
 
-  if order.find_where(ink => stuck.has(ink)) is some(first) {
-    prove any other in stuck {
+  if order.find_where(ink => deadlock.has(ink)) is some(first) {
+    prove any other in deadlock {
       other != order[first] and not coverage.can_cover(other, order[first])
     }
   }

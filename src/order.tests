@@ -15,6 +15,7 @@ test "an ink that isn't in the picture is in nobody's way" {
 }
 
 test "inks that all have to go before one another are a deadlock" {
-  expect schedule([0, 1], Coverage.new()) == :deadlock([0, 1])
-  expect schedule([3, 0, 1, 2], coverage_without([(0, 1), (1, 2), (2, 0)])) == :deadlock([0, 1, 2])
+  expect schedule([0, 1], Coverage.new()) == :deadlocked([0, 1])
+  expect schedule([3, 0, 1, 2], coverage_without([(0, 1), (1, 2), (2, 0)]))
+    == :deadlocked([0, 1, 2])
 }

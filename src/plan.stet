@@ -11,11 +11,8 @@ import ./stages { Stage }
 // A stage, and the squares of its block that are too thin.
 pub data Step { stage: Stage, thin: Grid<Bool> }
 
-pub type Plan =
-  | printable(List<Step>)
-  // None of these inks can go next.
-  | impossible(List<Ink>)
-  | blocked(Blockage)
+// src/order.stet explains the two ways in which colors can't be printed. A blockage is found first.
+pub type Plan = printable(List<Step>) | blocked(Blockage) | deadlocked(List<Ink>)
 
 // The picture's inks that aren't done, in the shelf's order.
 fn inks_left(design: Design) -> List<Ink> {
@@ -118,15 +115,15 @@ pub fn make(design: Design) -> Plan {
   }
 
   // The inks that are blamed are in the picture, and are in each other's way.
-  claim if result is :impossible(stuck) {
-    order.is_deadlock(stuck, design.coverage)
-      and every ink in stuck { design.picture.rows.any(row => row.has(ink)) }
+  claim if result is :deadlocked(deadlock) {
+    order.is_deadlock(deadlock, design.coverage)
+      and every ink in deadlock { design.picture.rows.any(row => row.has(ink)) }
   }
 
-  // A ring is only blamed if no done ink is in the way, and has none in it.
-  claim if result is :impossible(stuck) {
+  // A deadlock is only blamed if no done ink is in the way, and has none in it.
+  claim if result is :deadlocked(deadlock) {
     every printed in design.done {
-      not stuck.has(printed) and order.is_covered(printed, inks_left(design), design.coverage)
+      not deadlock.has(printed) and order.is_covered(printed, inks_left(design), design.coverage)
     }
   }
 
@@ -140,7 +137,7 @@ pub fn make(design: Design) -> Plan {
 
   span = design.measures.safe_span()
   match order.schedule(wanted_order(design), design.coverage) {
-    :deadlock(stuck) => :impossible(stuck)
+    :deadlocked(deadlock) => :deadlocked(deadlock)
     :order(rest) => {
       prove every printed in design.done { order.is_covered(printed, rest, design.coverage) }
       inks = design.done + rest
@@ -171,8 +168,8 @@ pub proof fn what_can_be_printed_is_planned(design: Design, inks: [Ink]) {
 
   claim if make(design) returns plan { plan is :printable(_) }
 
-  if make(design) returns plan and plan is :impossible(stuck) {
-    order.no_order_escapes_a_deadlock(stuck, inks, design.coverage)
+  if make(design) returns plan and plan is :deadlocked(deadlock) {
+    order.no_order_escapes_a_deadlock(deadlock, inks, design.coverage)
   }
 }
 

@@ -14,7 +14,7 @@ test "a new design prints the inks that it uses from light to dark" {
 test "a light ink goes last if only it can cover" {
   var design = Design.new(sketch(["07"]))
   design.coverage.set(7, 0, false)
-  expect make(design) == :impossible([0, 7])
+  expect make(design) == :deadlocked([0, 7])
 
   design.coverage.set(0, 7, true)
   expect inks_in(make(design)) == [7, 0]
@@ -71,7 +71,7 @@ test "the earliest done ink is blamed, with the lowest ink that can't cover it, 
 
 test "a ring of the remaining inks leaves out those that are done" {
   coverage = coverage_without([(1, 4), (4, 1), (0, 1)])
-  expect make(Design { ..Design.new(sketch(["014"])), coverage, done: [0] }) == :impossible([1, 4])
+  expect make(Design { ..Design.new(sketch(["014"])), coverage, done: [0] }) == :deadlocked([1, 4])
 }
 
 // So recording a stage never changes the guides.

@@ -2,7 +2,7 @@
 import extra/term_ui as ui
 import extra/tui { Run, Style }
 import ./app { App }
-import ./clash
+import ./rings
 import ./color { Color, rgb }
 import ./design { Design }
 import ./grid { Column, Row }
@@ -45,7 +45,7 @@ pub fn show(edit app: App) {
     :printable([]) => ui.text("There's nothing to print yet. Paint something first.")
     :printable(steps) =>
       show_stage(app, steps, widgets.scale_to_fit(columns, rows - rows_below, grids: 2))
-    :impossible(stuck) => show_clash(app.work.design.value, stuck)
+    :deadlocked(deadlock) => show_deadlock(app.work.design.value, deadlock)
     :blocked(blockage) => show_blockage(app.work.design.value, blockage)
   })
 }
@@ -120,8 +120,8 @@ fn show_legend(design: Design, step: Step, thin_color: Color) {
   )
 }
 
-fn show_clash(design: Design, stuck: [Ink]) {
-  ring = clash.shortest_ring(stuck, design.coverage)
+fn show_deadlock(design: Design, deadlock: [Ink]) {
+  ring = rings.shortest(deadlock, design.coverage)
   ui.column(gap: 1, padding: (2, 1), () => {
     ui.label("These colors can't be printed from one block.", style: widgets.alarm)
     ui.text(
@@ -141,7 +141,7 @@ fn show_clash(design: Design, stuck: [Ink]) {
 fn show_ring(design: Design, ring: [Ink], columns: Size, rows: Int) {
   whole: List<List<Run>> = List.filled_by(ring.size, at => [
     widgets.chip(design, ring[at]),
-    plain(" {clash.explain(design.names(), ring, at)}"),
+    plain(" {rings.explain(design.names(), ring, at)}"),
   ])
 
   // Wrapping a very long name is slow, so this stops once the rows have run out.
@@ -157,7 +157,7 @@ fn show_ring(design: Design, ring: [Ink], columns: Size, rows: Int) {
       } else {
         ui.row(gap: 1, () => {
           ui.styled_text([widgets.chip(design, ink)], wraps: false)
-          widgets.sentence(design, Style {}, names => clash.explain(names, ring, at))
+          widgets.sentence(design, Style {}, names => rings.explain(names, ring, at))
         })
       }
     }

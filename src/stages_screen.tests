@@ -45,7 +45,7 @@ test "the block shows what's raised, cut and too thin" {
     == [just_cut_colors[1], design.color_of(7), design.color_of(7), pink, gone_colors[1]]
 }
 
-test "an impossible set of colors is explained" {
+test "a deadlock is explained" {
   var app = app_with(["047"])
   app.work.change((edit design) => design.coverage.set(7, 4, false))
   expect press(edit app, "").contains("No order can print these colors.")

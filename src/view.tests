@@ -40,7 +40,7 @@ test "the whole question shows beside a failed save" {
 
 fn app_with_old_guides() -> App { App.new(Design.new(sketch(["01"])), :unreadable) }
 
-test "the warning of old guides fits on every screen, with a form, a clash or no picture" {
+test "the warning of old guides fits on every screen, with a form, a deadlock or no picture" {
   var app = app_with_old_guides()
   typed = each("", "\tj \t\t", "xy") + each("", "\t", "\te", "\t\t")
   expect press(edit app, typed).lines()[23].trim() == old_guides

@@ -7,7 +7,7 @@ const all_inks: List<Ink> = [0, 1, 2, 3, 4, 5, 6, 7, 8]
 
 test "the explanation leaves out inks that are only held up by the ring" {
   coverage = coverage_without([(1, 4), (4, 7), (7, 1), (7, 0)])
-  ring = shortest_ring([0, 1, 4, 7], coverage)
+  ring = shortest([0, 1, 4, 7], coverage)
   names = Design.new(picture.blank()).names()
   expect List.filled_by(ring.size, at => explain(names, ring, at)) == [
     "Sun can't cover Red, so it has to be printed before Red.",
@@ -17,7 +17,7 @@ test "the explanation leaves out inks that are only held up by the ring" {
 }
 
 test "a pair is named before a longer ring" {
-  expect shortest_ring([0, 1, 2, 3], coverage_without([(0, 1), (1, 2), (2, 0), (2, 3), (3, 2)]))
+  expect shortest([0, 1, 2, 3], coverage_without([(0, 1), (1, 2), (2, 0), (2, 3), (3, 2)]))
     == [2, 3]
 }
 
@@ -25,8 +25,8 @@ test "every deadlock is explained by a true ring, in which each ink is needed" (
   refused: List<(Ink, Ink)>,
 ) {
   coverage = coverage_without(refused)
-  :deadlock(stuck) = order.schedule(all_inks, coverage) else return
-  ring = shortest_ring(stuck, coverage)
+  :deadlocked(deadlock) = order.schedule(all_inks, coverage) else return
+  ring = shortest(deadlock, coverage)
   expect ring.size >= 2 and Set.of(ring).size == ring.size
   for at, ink in ring {
     expect refused.has((ink, ring[(at + 1) % ring.size]))
@@ -35,7 +35,7 @@ test "every deadlock is explained by a true ring, in which each ink is needed" (
 }
 
 // The size of the smallest set of inks in which none can go first, found by trying every set.
-fn fewest_that_clash(refused: [(Ink, Ink)]) -> Int? {
+fn fewest_in_deadlock(refused: [(Ink, Ink)]) -> Int? {
   var fewest: Int? = none
   for bits in 1..512 {
     chosen = all_inks.filter(ink => ((bits >> ink) & 1) == 1)
@@ -55,8 +55,8 @@ test "no smaller set of inks would have explained it" (
   circle = Set.of(planted).keys()
   refused = List.filled_by(circle.size, at => (circle[at], circle[(at + 1) % circle.size])) + others
   coverage = coverage_without(refused)
-  expect fewest_that_clash(refused) == match order.schedule(all_inks, coverage) {
+  expect fewest_in_deadlock(refused) == match order.schedule(all_inks, coverage) {
     :order(_) => none
-    :deadlock(stuck) => some(Int(shortest_ring(stuck, coverage).size))
+    :deadlocked(deadlock) => some(Int(shortest(deadlock, coverage).size))
   }
 }
