@@ -16,6 +16,9 @@ import ./widgets { plain, swatch }
 
 const rows_below = 4
 
+const blockage_advice =
+  "Paint the first of those out, or on the Inks screen, let it cover the second."
+
 const ring_advice = "So none of them can go first. Paint one of them out, or on the Inks screen, let one cover the next."
 
 // What's cut away is checkered, so that it can't be mistaken for an ink.
@@ -120,56 +123,74 @@ fn show_legend(design: Design, step: Step, thin_color: Color) {
   )
 }
 
-fn show_deadlock(design: Design, deadlock: [Ink]) {
-  ring = rings.shortest(deadlock, design.coverage)
+// What's wrong, why inks that don't touch can be in each other's way, and then what to do.
+fn show_no_plan(heading: fn(), advice: fn()) {
   ui.column(gap: 1, padding: (2, 1), () => {
-    ui.label("These colors can't be printed from one block.", style: widgets.alarm)
+    heading()
     ui.text(
       "Each ink is printed on top of all the inks before it, even where their shapes don't touch."
     )
-    ui.with_size((columns, rows) => {
-      advice_rows = tui.wrap([plain(ring_advice)], columns).size
-      ui.column(gap: 1, () => {
-        show_ring(design, ring, columns, rows - 1 - advice_rows)
-        ui.text(ring_advice)
-      })
-    })
+    advice()
   })
 }
 
-// The steps wrap if there are enough `rows` for them all. Otherwise each is fitted into one.
-fn show_ring(design: Design, ring: [Ink], columns: Size, rows: Int) {
-  whole: List<List<Run>> = List.filled_by(ring.size, at => [
+fn show_blockage(design: Design, blockage: Blockage) {
+  show_no_plan(
+    heading: () => widgets.blockage_line(design, blockage),
+    advice: () => ui.text(blockage_advice),
+  )
+}
+
+fn show_deadlock(design: Design, deadlock: [Ink]) {
+  ring = rings.shortest(deadlock, design.coverage)
+  show_no_plan(
+    heading: () => ui.label("These colors can't be printed from one block.", style: widgets.alarm),
+    advice: () => ui.with_size((columns, rows) => show_ring(design, ring, columns, rows)),
+  )
+}
+
+// The steps wrap if there's room for them all, a gap and the advice.
+fn show_ring(design: Design, ring: [Ink], columns: Size, rows: Size) {
+  whole_steps: List<List<Run>> = List.filled_by(ring.size, at => [
     widgets.chip(design, ring[at]),
     plain(" {rings.explain(design.names(), ring, at)}"),
   ])
 
-  // Wrapping a very long name is slow, so this stops once the rows have run out.
-  var rows_left = rows
-  for runs in whole {
-    if rows_left >= 0 { rows_left -= tui.wrap(runs, columns).size }
-  }
-
-  ui.column(
-    () => for at, ink in ring {
-      if rows_left >= 0 {
-        ui.styled_text(whole[at])
-      } else {
-        ui.row(gap: 1, () => {
-          ui.styled_text([widgets.chip(design, ink)], wraps: false)
-          widgets.sentence(design, Style {}, names => rings.explain(names, ring, at))
-        })
-      }
+  advice_rows = tui.wrap([plain(ring_advice)], columns).size
+  ui.column(gap: 1, () => {
+    if can_wrap(whole_steps, columns, rows - 1 - advice_rows) {
+      show_wrapped_steps(whole_steps)
+    } else {
+      show_shortened_steps(design, ring)
     }
-  )
+
+    ui.text(ring_advice)
+  })
 }
 
-fn show_blockage(design: Design, blockage: Blockage) {
-  ui.column(gap: 1, padding: (2, 1), () => {
-    widgets.blockage_line(design, blockage)
-    ui.text(
-      "Each ink is printed on top of all the inks before it, even where their shapes don't touch."
-    )
-    ui.text("Paint the first of those out, or on the Inks screen, let it cover the second.")
-  })
+// Wrapping a very long name is slow, so this stops once the rows have run out.
+fn can_wrap(steps: [List<Run>], columns: Size, rows: Int) -> Bool {
+  var rows_left = rows
+  for runs in steps {
+    if rows_left < 0 { break }
+    rows_left -= tui.wrap(runs, columns).size
+  }
+
+  rows_left >= 0
+}
+
+fn show_wrapped_steps(steps: [List<Run>]) {
+  ui.column(() => for runs in steps { ui.styled_text(runs) })
+}
+
+// Each step is fitted into one row.
+fn show_shortened_steps(design: Design, ring: [Ink]) {
+  ui.column(
+    () => for at, ink in ring {
+      ui.row(gap: 1, () => {
+        ui.styled_text([widgets.chip(design, ink)], wraps: false)
+        widgets.sentence(design, Style {}, names => rings.explain(names, ring, at))
+      })
+    }
+  )
 }
