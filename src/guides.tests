@@ -6,15 +6,10 @@ import ./harbor
 import ./inks { Ink }
 import ./printer { Sheet }
 import ./ridges { Measures }
-import ./sketches { Patch, coverage_without, patchwork, sketch }
-
-fn steps_for(design: Design) -> List<Step> {
-  :printable(steps) = plan.make(design) else panic("it can't be printed")
-  steps
-}
+import ./sketches { Patch, coverage_without, patchwork, sketch, steps_of }
 
 fn sheets_for(design: Design) -> List<Sheet> {
-  printer.print(document(design, steps_for(design)).text())
+  printer.print(document(design, steps_of(plan.make(design))).text())
 }
 
 // The colors along a square's two diagonals: at its corners, and then closer to its middle.
@@ -99,7 +94,7 @@ fn expect_words(sheet: Sheet, block: Grid<Look>, previous_ink: Str?, ink: Str) {
 // Carves a block and prints it, knowing only what's on the sheets.
 fn expect_sheets_print_the_picture(design: Design) {
   sheets = sheets_for(design)
-  steps = steps_for(design)
+  steps = steps_of(plan.make(design))
   expect sheets.size == Set.of(design.done + picture.inks_used(design.picture)).size
 
   var is_cut: Grid<Bool> = Grid.filled_by((_, _) => false)

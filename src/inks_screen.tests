@@ -1,6 +1,6 @@
 import ./color { rgb }
 import ./design { Tin }
-import ./sessions { app_with, cells_of, frame_after, harbor_with, press }
+import ./sessions { app_with, cells_of, frame_after, harbor_with, last_row, press }
 import ./sketches { coverage_without, sketch }
 
 const erase = "\x15"
@@ -128,8 +128,6 @@ const already_follow = "The coverings already follow this ink's color."
 // The keys that change the color of the ink on the left.
 fn recolor(hex: Str) -> Text { "e\t{erase}{hex}\r" }
 
-fn answer_on(screen: Str) -> Str { screen.lines()[23].trim() }
-
 // The numbers of the inks that this one covers, and of those that cover it.
 fn coverings_of(app: App, ink: Ink) -> (List<Int>, List<Int>) {
   coverage = app.work.design.coverage
@@ -147,12 +145,12 @@ test "r sets an ink's coverings from its color, as one step of undo" {
   expect gray.coverage == harbor_with([]).work.design.coverage
 
   screen = press(edit app, "r")
-  expect answer_on(screen) == "12 coverings changed."
+  expect last_row(screen) == "12 coverings changed."
   expect screen.contains("Order  Sun  Sea  Red  Sky  Navy")
   expect coverings_of(app, 0) == ([2, 3, 4, 5, 6, 7], [8, 9])
   covered = app.work.design
 
-  expect answer_on(press(edit app, "r")) == already_follow
+  expect last_row(press(edit app, "r")) == already_follow
   expect press(edit app, "u").contains("Order  Sky  Sun  Sea  Red  Navy")
   expect app.work.design == gray and gray.shelf[0].color == rgb(0x404040)
   expect press(edit app, "U").contains("Order  Sun  Sea  Red  Sky  Navy")
@@ -165,7 +163,7 @@ test "after r, inks that are equally light can each cover the other, whatever th
 
   // The second isn't Sun's color, but rounds down to the same lightness.
   _ = press(edit app, "\tjj" + recolor(each("#f5c542", "#c4c4c4")))
-  expect answer_on(press(edit app, "l".repeat(each(0..9)) + "r")) == "1 covering changed."
+  expect last_row(press(edit app, "l".repeat(each(0..9)) + "r")) == "1 covering changed."
   expect app.work.design.coverage.can_cover(1, 2) and app.work.design.coverage.can_cover(2, 1)
   expect coverings_of(app, 8) == black
 }
@@ -173,7 +171,7 @@ test "after r, inks that are equally light can each cover the other, whatever th
 test "r leaves the coverings between other inks alone" {
   var app = harbor_with([])
   screen = press(edit app, "\tl jjjjjjj{recolor("#ffffff")}r")
-  expect answer_on(screen) == "14 coverings changed."
+  expect last_row(screen) == "14 coverings changed."
   expect coverings_of(app, 7) == ([], [1, 2, 3, 4, 5, 6, 7, 9])
   expect app.work.design.coverage.can_cover(0, 1)
   expect screen.contains("Order  Navy  Sun  Sky  Sea  Red")
@@ -183,10 +181,10 @@ test "r works without a plan, and can bring it back" {
   var app = harbor_with([])
   expect press(edit app, "\tj ").contains("No order can print")
   deadlocked = app.work.design
-  expect answer_on(press(edit app, "jjjr")) == already_follow and app.work.design == deadlocked
+  expect last_row(press(edit app, "jjjr")) == already_follow and app.work.design == deadlocked
 
   screen = press(edit app, "kkkr")
-  expect answer_on(screen) == "1 covering changed."
+  expect last_row(screen) == "1 covering changed."
   expect screen.contains("Order  Sky  Sun  Sea  Red  Navy")
 }
 
@@ -198,10 +196,10 @@ test "r lets a done ink go on covering one that it was printed over, and says so
     ("j" + recolor("#ffffff"), "1 covering changed."),
   )
   var app = harbor_with([0, 1])
-  expect answer_on(press(edit app, "\t{keys}r"))
+  expect last_row(press(edit app, "\t{keys}r"))
     == "{first_answer} 1 can't change, because of the stages that are done."
   expect app.work.design.coverage.can_cover(1, 0) and app.work.design.done == [0, 1]
-  expect answer_on(press(edit app, "r"))
+  expect last_row(press(edit app, "r"))
     == "1 covering can't change, because of the stages that are done."
 
   expect press(edit app, "u").contains("Order  ✓Sky  ✓Sun  Sea  Red  Navy")
@@ -210,16 +208,16 @@ test "r lets a done ink go on covering one that it was printed over, and says so
 
 test "r counts each covering that the done stages keep" {
   var app = harbor_with([])
-  expect answer_on(press(edit app, "\t\tcycycy\t\t{recolor("#404040")}r"))
+  expect last_row(press(edit app, "\t\tcycycy\t\t{recolor("#404040")}r"))
     == "10 coverings changed. 2 can't change, because of the stages that are done."
-  expect answer_on(press(edit app, "r"))
+  expect last_row(press(edit app, "r"))
     == "2 coverings can't change, because of the stages that are done."
 }
 
 test "like Space, r may leave an ink unable to cover a done one" {
   var app = harbor_with([0])
   screen = press(edit app, "\t{recolor("#404040")}r")
-  expect answer_on(screen) == "12 coverings changed."
+  expect last_row(screen) == "12 coverings changed."
   expect screen.contains("Sun can't cover Sky, which is already printed.")
 }
 
@@ -231,7 +229,7 @@ test "the help has r, and fits" {
 
 test "an r that changes nothing leaves the redo as it was" {
   var app = harbor_with([])
-  expect answer_on(press(edit app, "\tj ur")) == already_follow
+  expect last_row(press(edit app, "\tj ur")) == already_follow
   expect press(edit app, "U").contains("Sun can't cover Sky.")
 }
 
@@ -269,7 +267,7 @@ test "r follows the colors in just one row and column, counts the cells, and is 
   }
 
   var app = App { ..App.new(before), screen: :inks, top: ink, below: column }
-  answer = answer_on(press(edit app, "r"))
+  answer = last_row(press(edit app, "r"))
   expect app.work.design.value == expected
   expect answer.words().filter_map(word => word.to_int()) == [changed, kept].filter(n => n > 0)
   expect (answer == already_follow) == (changed + kept == 0)

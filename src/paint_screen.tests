@@ -2,9 +2,9 @@ import ./color { Color }
 import ./harbor
 import ./ridges { Measures }
 import ./sessions {
-  app_with, frame_after, grids_on, harbor_with, home, legend_color, press, window_sizes,
+  app_with, frame_after, grids_on, harbor_with, home, last_row, legend_color, press, window_sizes,
 }
-import ./sketches { Patch, patchwork, sketch }
+import ./sketches { Patch, patchwork, sketch, steps_of }
 
 fn painted_by(keys: Str) -> picture.Picture {
   var app = app_with([])
@@ -47,7 +47,7 @@ test "on a blank picture, x asks nothing" {
 
 test "while a stage is done, x asks nothing, clears nothing and says why" {
   var app = harbor_with([0])
-  expect press(edit app, "x").lines()[23].trim()
+  expect last_row(press(edit app, "x"))
     == "The picture can't be cleared, because of the stages that are done."
   _ = press(edit app, "y")
   expect app.work.design.picture == harbor.sketch()
@@ -157,14 +157,14 @@ const because = "can't change, because of the stages that are done."
 test "a box paints the squares that it can, as one step of undo" {
   var app = harbor_with([])
   _ = press(edit app, "\t\tcycy\t")
-  :printable(before) = copy app.work.plan.value else panic("it can't be printed")
+  before = steps_of(app.work.plan.value)
   screen = press(edit app, "9 llj ")
   expect screen.contains("1 square {because}") and screen.contains("Navy  Black")
 
   var painted = harbor.sketch()
   for (x, y) in [(19, 15), (20, 15), (18, 16), (19, 16), (20, 16)] { painted.set(x, y, 8) }
   expect app.work.design.picture == painted and painted.at(18, 15) == 0
-  :printable(after) = copy app.work.plan.value else panic("it can't be printed")
+  after = steps_of(app.work.plan.value)
   expect after[..2] == before[..2]
 
   expect not press(edit app, "u").contains(because) and app.work.design.picture == harbor.sketch()

@@ -1,9 +1,6 @@
-import ./sketches { Patch, coverage_without, patchwork, sketch }
+import ./sketches { Patch, coverage_without, patchwork, sketch, steps_of }
 
-fn inks_in(plan: Plan) -> List<Ink> {
-  :printable(steps) = plan else panic("it can't be printed")
-  steps.map(step => step.stage.ink)
-}
+fn inks_in(plan: Plan) -> List<Ink> { steps_of(plan).map(step => step.stage.ink) }
 
 test "a new design prints the inks that it uses from light to dark" {
   expect inks_in(make(Design.new(sketch(["876543210"])))) == [0, 1, 2, 3, 4, 5, 6, 7, 8]
@@ -21,7 +18,7 @@ test "a light ink goes last if only it can cover" {
 }
 
 test "a mast only becomes thin once the sky around it is cut away" {
-  :printable([sky, mast]) = make(Design.new(sketch(["070", "070"]))) else panic("not two steps")
+  [sky, mast] = steps_of(make(Design.new(sketch(["070", "070"])))) else panic("not two steps")
   expect sky.thin.count(true) == 0 and mast.thin.count(true) == 2
 }
 
@@ -50,7 +47,7 @@ test "done stages come first, as recorded, even where another order would be gen
 
 test "a done ink that's all painted over keeps its stage, and is still in the way" {
   var design = Design { ..Design.new(sketch(["47"])), done: [1] }
-  :printable(steps) = make(design) else panic("it can't be printed")
+  steps = steps_of(make(design))
   expect steps.map(step => step.stage.ink) == [1, 4, 7]
   expect instruction(design.names(), steps, 1)
     == "There's nothing to cut. Print the block as it is in Red."

@@ -1,9 +1,7 @@
 import ./design { Design }
 import ./order
 import ./picture
-import ./sketches { coverage_without }
-
-const all_inks: List<Ink> = [0, 1, 2, 3, 4, 5, 6, 7, 8]
+import ./sketches { all_inks, coverage_without, ring_of }
 
 test "the explanation leaves out inks that are only held up by the ring" {
   coverage = coverage_without([(1, 4), (4, 7), (7, 1), (7, 0)])
@@ -52,8 +50,7 @@ test "no smaller set of inks would have explained it" (
   planted: List<Ink>,
   others: List<(Ink, Ink)>,
 ) {
-  circle = Set.of(planted).keys()
-  refused = List.filled_by(circle.size, at => (circle[at], circle[(at + 1) % circle.size])) + others
+  refused = ring_of(Set.of(planted).keys()) + others
   coverage = coverage_without(refused)
   expect fewest_in_deadlock(refused) == match order.schedule(all_inks, coverage) {
     :order(_) => none

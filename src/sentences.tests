@@ -3,8 +3,8 @@ import ./design { Design, Tin }
 import ./grid { Grid }
 import ./inks { Ink }
 import ./picture { Picture }
-import ./sessions { frame_after }
-import ./sketches { coverage_without, sketch }
+import ./sessions { last_row, press }
+import ./sketches { all_inks, coverage_without, ring_of, sketch }
 import ./ridges
 
 type Length = Int where 0 <= it <= 90
@@ -61,14 +61,14 @@ fn expect_row(row: Str, room: Int, pattern: Str, design: Design, inks: [Ink]) {
   if tui.display_width(whole) <= room { expect unspaced(row) == unspaced(whole) }
 }
 
-fn rows_of(design: Design, screen: Screen, keys: Str = "", problem: Str = "") -> List<Text> {
+fn screen_of(design: Design, screen: Screen, keys: Str = "", problem: Str = "") -> Text {
   var app = App { ..App.new(design), screen, save_problem: problem }
-  frame_after(edit app, keys).text().lines().map(line => Text(line))
+  press(edit app, keys)
 }
 
 fn expect_clear_sentences(named: Design) {
-  expect_row(rows_of(named, :inks)[15], 76, "# is only printed once.", named, [0])
-  expect_row(rows_of(named, :inks, "j")[15], 76, "# can cover #.", named, [1, 0])
+  expect_row(screen_of(named, :inks).lines()[15], 76, "# is only printed once.", named, [0])
+  expect_row(screen_of(named, :inks, "j").lines()[15], 76, "# can cover #.", named, [1, 0])
 
   var design = Design { ..named, done: [0] }
   instructions: List<(Picture, Str, List<Ink>)> = [
@@ -81,23 +81,23 @@ fn expect_clear_sentences(named: Design) {
   for (picture, pattern, inks) in instructions {
     design.picture = picture
     keys = if inks == [0] { "h" } else { "" }
-    expect_row(rows_of(design, :stages, keys)[19], 80, pattern, design, inks)
+    expect_row(screen_of(design, :stages, keys).lines()[19], 80, pattern, design, inks)
   }
 
   for (key, pattern, ink) in [
     ("c", "Is stage 2, #, cut and printed? y records it.", Ink(1)),
     ("C", "Take back stage 1, #? y takes it back.", 0),
   ] {
-    expect_row(rows_of(design, :stages, key)[23], 80, pattern, design, [ink])
-    shared = unspaced(rows_of(design, :stages, key, "Not saved")[23])
+    expect_row(last_row(screen_of(design, :stages, key)), 80, pattern, design, [ink])
+    shared = unspaced(last_row(screen_of(design, :stages, key, "Not saved")))
     expect reads_as(shared, "Not saved {pattern}", design, [ink])
   }
 
   design.coverage.set(1, 0, false)
-  expect_row(rows_of(design, :inks, "j")[15], 76, "# can't cover #.", design, [1, 0])
+  expect_row(screen_of(design, :inks, "j").lines()[15], 76, "# can't cover #.", design, [1, 0])
   for (screen, row, room) in [(Screen.paint, 20, 80), (:inks, 19, 80), (:stages, 2, 76)] {
     pattern = "# can't cover #, which is already printed."
-    expect_row(rows_of(design, screen)[row], room, pattern, design, [1, 0])
+    expect_row(screen_of(design, screen).lines()[row], room, pattern, design, [1, 0])
   }
 }
 
@@ -118,9 +118,9 @@ const advice = "So none of them can go first. Paint one of them out, or on the I
 
 // Returns the screen.
 fn expect_clear_ring(named: Design, size: RingSize) -> Text {
-  ring: List<(Ink, Ink)> = List.filled_by(size, ink => (Ink(ink), Ink((ink + 1) % size)))
+  ring = ring_of(all_inks[..size])
   design = Design { ..named, coverage: coverage_without(ring) }
-  screen = rows_of(design, :stages).join("\n")
+  screen = screen_of(design, :stages)
   var pattern = "", inks = List<Ink>()
   for (top, below) in ring {
     pattern.add("{top + 1} # can't cover #, so it has to be printed before #.")

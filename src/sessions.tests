@@ -39,6 +39,9 @@ pub fn frame_after(edit app: App, keys: Str, size: (Int, Int) = (80, 24)) -> Fra
 // Types the keys, and returns the text on the screen.
 pub fn press(edit app: App, keys: Str) -> Text { frame_after(edit app, keys).text() }
 
+// The row for answers, questions and warnings, on a screen of 80 by 24.
+pub fn last_row(screen: Str) -> Str { screen.lines()[23].trim() }
+
 // Windows that show a square as one, two and three columns.
 pub const window_sizes: List<(Int, Int)> = [(80, 24), (161, 41), (221, 55)]
 

@@ -1,7 +1,8 @@
-// Helpers with which tests make pictures and coverage.
+// Helpers with which tests make pictures, coverage and designs, and look at plans.
 import ./grid { Column, Grid, Row }
 import ./inks { Coverage, Ink }
 import ./picture { Paint, Picture }
+import ./plan { Plan, Step }
 
 // Paints these rows at the top left. A digit is the ink with that number, counting from 0.
 pub fn sketch(rows: [Str]) -> Picture {
@@ -39,4 +40,16 @@ pub fn coverage_without(refused: [(Ink, Ink)]) -> Coverage {
   }
 
   coverage
+}
+
+pub const all_inks: List<Ink> = [0, 1, 2, 3, 4, 5, 6, 7, 8]
+
+// The (top, below) pairs to refuse, so that each ink can't cover the next, nor the last the first.
+pub fn ring_of(ring: [Ink]) -> List<(Ink, Ink)> {
+  List.filled_by(ring.size, at => (ring[at], ring[(at + 1) % ring.size]))
+}
+
+pub fn steps_of(plan: Plan) -> List<Step> {
+  :printable(steps) = plan else panic("it can't be printed")
+  steps
 }

@@ -1,9 +1,10 @@
 import ./grid { Grid, width }
 import ./harbor
 import ./sessions {
-  app_with, frame_after, grids_on, harbor_with, legend_color, press, shift_tab, window_sizes,
+  app_with, frame_after, grids_on, harbor_with, last_row, legend_color, press, shift_tab,
+  window_sizes,
 }
-import ./sketches { Patch, patchwork, sketch }
+import ./sketches { Patch, all_inks, coverage_without, patchwork, ring_of, sketch, steps_of }
 import ./thin_mark { pink }
 
 test "the arrows step through the stages, and stop at each end" {
@@ -40,7 +41,7 @@ test "a blank picture has no stages, and a full one needs no first cut" {
 test "the block shows what's raised, cut and too thin" {
   app = app_with(["0777", "077."])
   design = app.work.design.value
-  :printable([_, navy]) = app.work.plan.value else panic("not two steps")
+  [_, navy] = steps_of(app.work.plan.value) else panic("not two steps")
   expect List.filled_by(5, x => block_color(design, navy, pink, width - 1 - x, 0))
     == [just_cut_colors[1], design.color_of(7), design.color_of(7), pink, gone_colors[1]]
 }
@@ -57,8 +58,7 @@ test "a deadlock is explained" {
 
 test "the longest explanation fits on the screen" {
   var app = app_with(["012345678"])
-  ring: List<(Ink, Ink)> = List.filled_by(9, ink => (Ink(ink), Ink((ink + 1) % 9)))
-  app.work.change((edit design) => design.coverage = sketches.coverage_without(ring))
+  app.work.change((edit design) => design.coverage = coverage_without(ring_of(all_inks)))
   screen = press(edit app, shift_tab)
   expect screen.count("can't cover") == 9 and screen.contains("cover the next.")
 }
@@ -66,7 +66,7 @@ test "the longest explanation fits on the screen" {
 test "each line of an explanation has its ink's digit, and says which way the trouble goes" {
   var app = app_with(["0147"])
   refused: List<(Ink, Ink)> = [(1, 7), (7, 4), (4, 1)]
-  app.work.change((edit design) => design.coverage = sketches.coverage_without(refused))
+  app.work.change((edit design) => design.coverage = coverage_without(refused))
   screen = press(edit app, shift_tab)
   expect screen.lines().filter(line => line.contains("can't cover")).map(line => Text(line.trim()))
     == [
@@ -133,7 +133,7 @@ test "the screen draws the block mirrored, and the paper as it was painted" {
 // Carves a block and prints it, knowing only the colors on the screen and their legend.
 fn expect_screens_print_the_picture(design: Design, size: (Int, Int)) {
   var app = App { ..App.new(design), screen: :stages }
-  :printable(steps) = plan.make(design) else panic("it can't be printed")
+  steps = steps_of(plan.make(design))
   var is_cut: Grid<Bool> = Grid.filled_by((_, _) => false)
   var paper = Grid.filled_by((_, _) => color.paper_color)
   for at, step in steps {
@@ -166,7 +166,7 @@ test "someone who follows only the screen prints the picture" (
   measures: Measures,
 ) {
   var design = Design { ..Design.new(patchwork(patches)), measures }
-  if any_order { design.coverage = sketches.coverage_without([]) }
+  if any_order { design.coverage = coverage_without([]) }
   expect_screens_print_the_picture(design, (80, 24))
 }
 
@@ -231,7 +231,7 @@ test "they look different in every gray" {
 test "c shows the first stage that isn't done and asks, and y records it" {
   var app = harbor_with([0])
   asked = press(edit app, shift_tab + each("h", "lll") + "c")
-  expect asked.lines()[23].trim() == "Is stage 2, Sun, cut and printed? y records it."
+  expect last_row(asked) == "Is stage 2, Sun, cut and printed? y records it."
   expect asked.contains("stage 2 of 5") and app.work.design.done == [0]
   expect press(edit app, "y").contains("Order  ✓Sky [✓Sun] Sea  Red  Navy")
 }
@@ -254,7 +254,7 @@ test "either y empties the undo and the redo history" {
 test "the order is held until its stage is taken back" {
   var app = harbor_with([])
   expect press(edit app, "{shift_tab}cy{shift_tab}l ").contains("Order  ✓Sky  Sun")
-  expect press(edit app, "\tC").lines()[23].trim() == "Take back stage 1, Sky? y takes it back."
+  expect last_row(press(edit app, "\tC")) == "Take back stage 1, Sky? y takes it back."
   expect press(edit app, "y").contains("Order [Sun] Sky")
   expect press(edit app, "u").contains("Order [Sun] Sky") and app.work.design.done.is_empty()
   expect press(edit app, "C").contains("There's nothing to take back")

@@ -1,8 +1,8 @@
 import ./design { Design }
 import ./guides
 import ./inks { Ink }
-import ./sessions { app_with, frame_after, press }
-import ./sketches { sketch }
+import ./sessions { app_with, frame_after, last_row, press }
+import ./sketches { all_inks, ring_of, sketch, steps_of }
 
 test "a window that's too small says so, and takes no paint" {
   var app = app_with([])
@@ -43,7 +43,7 @@ fn app_with_old_guides() -> App { App.new(Design.new(sketch(["01"])), :unreadabl
 test "the warning of old guides fits on every screen, with a form, a deadlock or no picture" {
   var app = app_with_old_guides()
   typed = each("", "\tj \t\t", "xy") + each("", "\t", "\te", "\t\t")
-  expect press(edit app, typed).lines()[23].trim() == old_guides
+  expect last_row(press(edit app, typed)) == old_guides
 }
 
 test "the warning of old guides gives way to a failed save, a question or an answer" {
@@ -55,7 +55,7 @@ test "the warning of old guides gives way to a failed save, a question or an ans
     else => app.question = :clear
   }
 
-  expect frame_after(edit app, "").text().lines()[23].trim() == shown
+  expect last_row(press(edit app, "")) == shown
   app.save_problem.clear()
   expect press(edit app, "l").contains(old_guides)
 }
@@ -139,7 +139,7 @@ test "a question about a stage fits, with a long name and a failed save" {
   }
 
   app.save_problem = each("", "Not saved: picture.json: the disk is full")
-  line = press(edit app, sessions.shift_tab + key).lines()[23].trim()
+  line = last_row(press(edit app, sessions.shift_tab + key))
   expect line.contains(start) and line.ends_with(end)
   expect line.starts_with("Not saved") != app.save_problem.is_empty()
 }
@@ -157,7 +157,7 @@ test "a stage's instruction gives the numbers of inks whose names don't fit" {
   expect press(edit app, "l")
     .contains("Cut away what stays 2 Caligo Safe Wash Dia…, then print 4 Caligo Safe Wash Pht….")
 
-  :printable(steps) = app.work.plan.value else panic("it can't be printed")
+  steps = steps_of(app.work.plan.value)
   expect guides.document(app.work.design.value, steps)
     .text()
     .contains(
@@ -181,7 +181,7 @@ test "a ring of nine long names shows every step, and its advice" {
     rename(edit app, ink, "Caligo Safe Wash Relief {app.work.design.name_of(ink)}")
   }
 
-  ring: List<(Ink, Ink)> = List.filled_by(9, ink => (Ink(ink), Ink((ink + 1) % 9)))
+  ring = ring_of(all_inks)
   app.work.change((edit design) => design.coverage = sketches.coverage_without(ring))
   screen = press(edit app, "")
   for (top, below) in ring {
