@@ -1,7 +1,7 @@
 import ./color { rgb }
 import ./design { Tin }
-import ./sessions { app_with, cells_of, frame_after, harbor_with, last_row, press }
-import ./sketches { coverage_without, sketch }
+import ./sessions { app_with, cells_of, frame_after, harbor_app, last_row, press }
+import ./sketches { coverage_without, harbor_design, sketch }
 
 const erase = "\x15"
 
@@ -16,7 +16,7 @@ test "Space says whether one ink covers another, and the order follows" {
 }
 
 test "Shift moves only one cell, and Enter does as Space does" {
-  var app = harbor_with([])
+  var app = harbor_app()
   expect press(edit app, "\t\x1b[1;2BJ\x1b[1;2C").contains("Sand can cover Sun.")
   expect press(edit app, "\r").contains("Sand can't cover Sun.")
 }
@@ -40,7 +40,7 @@ test "a bad name or color is explained, and changes nothing" {
 }
 
 test "a color needs all six digits, but no #, and may have capitals and spaces around it" {
-  var app = harbor_with([])
+  var app = harbor_app()
   expect press(edit app, "\te\t{erase}#4040\r").contains("Write the color in hex, such as #1f3a5f.")
 
   // Each press is a new session, in which the name has the focus.
@@ -139,10 +139,10 @@ fn coverings_of(app: App, ink: Ink) -> (List<Int>, List<Int>) {
 }
 
 test "r sets an ink's coverings from its color, as one step of undo" {
-  var app = harbor_with([])
+  var app = harbor_app()
   expect press(edit app, "\t" + recolor("#404040")).contains("Order  Sky  Sun  Sea  Red  Navy")
   gray = app.work.design
-  expect gray.coverage == harbor_with([]).work.design.coverage
+  expect gray.coverage == harbor_design().coverage
 
   screen = press(edit app, "r")
   expect last_row(screen) == "12 coverings changed."
@@ -158,7 +158,7 @@ test "r sets an ink's coverings from its color, as one step of undo" {
 }
 
 test "after r, inks that are equally light can each cover the other, whatever the column" {
-  var app = harbor_with([])
+  var app = harbor_app()
   black = coverings_of(app, 8)
 
   // The second isn't Sun's color, but rounds down to the same lightness.
@@ -169,7 +169,7 @@ test "after r, inks that are equally light can each cover the other, whatever th
 }
 
 test "r leaves the coverings between other inks alone" {
-  var app = harbor_with([])
+  var app = harbor_app()
   screen = press(edit app, "\tl jjjjjjj{recolor("#ffffff")}r")
   expect last_row(screen) == "14 coverings changed."
   expect coverings_of(app, 7) == ([], [1, 2, 3, 4, 5, 6, 7, 9])
@@ -178,7 +178,7 @@ test "r leaves the coverings between other inks alone" {
 }
 
 test "r works without a plan, and can bring it back" {
-  var app = harbor_with([])
+  var app = harbor_app()
   expect press(edit app, "\tj ").contains("No order can print")
   deadlocked = app.work.design
   expect last_row(press(edit app, "jjjr")) == already_follow and app.work.design == deadlocked
@@ -195,7 +195,7 @@ test "r lets a done ink go on covering one that it was printed over, and says so
     (recolor("#404040"), "11 coverings changed."),
     ("j" + recolor("#ffffff"), "1 covering changed."),
   )
-  var app = harbor_with([0, 1])
+  var app = harbor_app(done: [0, 1])
   expect last_row(press(edit app, "\t{keys}r"))
     == "{first_answer} 1 can't change, because of the stages that are done."
   expect app.work.design.coverage.can_cover(1, 0) and app.work.design.done == [0, 1]
@@ -203,11 +203,11 @@ test "r lets a done ink go on covering one that it was printed over, and says so
     == "1 covering can't change, because of the stages that are done."
 
   expect press(edit app, "u").contains("Order  ✓Sky  ✓Sun  Sea  Red  Navy")
-  expect app.work.design.coverage == harbor_with([]).work.design.coverage
+  expect app.work.design.coverage == harbor_design().coverage
 }
 
 test "r counts each covering that the done stages keep" {
-  var app = harbor_with([])
+  var app = harbor_app()
   expect last_row(press(edit app, "\t\tcycycy\t\t{recolor("#404040")}r"))
     == "10 coverings changed. 2 can't change, because of the stages that are done."
   expect last_row(press(edit app, "r"))
@@ -215,20 +215,20 @@ test "r counts each covering that the done stages keep" {
 }
 
 test "like Space, r may leave an ink unable to cover a done one" {
-  var app = harbor_with([0])
+  var app = harbor_app(done: [0])
   screen = press(edit app, "\t{recolor("#404040")}r")
   expect last_row(screen) == "12 coverings changed."
   expect screen.contains("Sun can't cover Sky, which is already printed.")
 }
 
 test "the help has r, and fits" {
-  var app = harbor_with([])
+  var app = harbor_app()
   expect press(edit app, "\t").lines()[21].trim()
     == "arrows move  Space yes or no  e edit the ink on the left  r set from its color"
 }
 
 test "an r that changes nothing leaves the redo as it was" {
-  var app = harbor_with([])
+  var app = harbor_app()
   expect last_row(press(edit app, "\tj ur")) == already_follow
   expect press(edit app, "U").contains("Sun can't cover Sky.")
 }

@@ -2,10 +2,8 @@
 // in src/scenarios, with a file for each subject.
 import extra/tui
 import server/scenarios { read_file, run_command, start_command, wait, write_file }
-import ./design { Design }
 import ./design_file
-import ./harbor
-import ./sketches { sketch }
+import ./sketches { harbor_design, sketch }
 import ./scenarios/machine {
   cells_on, on_machine, open_print, paint_a_square, press, quit, saved_picture,
 }
@@ -85,8 +83,7 @@ test "a file that isn't a picture is left alone" with scenarios {
 
 test "a picture whose record couldn't have happened is damaged, and left alone" with scenarios {
   on_machine(() => {
-    text =
-      design_file.encode(Design.new(harbor.sketch())).replace(`"rows"`, `"done": [2, 1], "rows"`)
+    text = design_file.encode(harbor_design()).replace(`"rows"`, `"done": [2, 1], "rows"`)
     write_file("print/picture.json", text)
     outcome = run_command("print")
     expect outcome.exit_code == 1

@@ -2,9 +2,9 @@ import ./color { Color }
 import ./harbor
 import ./ridges { Measures }
 import ./sessions {
-  app_with, frame_after, grids_on, harbor_with, home, last_row, legend_color, press, window_sizes,
+  app_with, frame_after, grids_on, harbor_app, home, last_row, legend_color, press, window_sizes,
 }
-import ./sketches { Patch, patchwork, sketch, steps_of }
+import ./sketches { Patch, harbor_design, patchwork, sketch, steps_of }
 
 fn painted_by(keys: Str) -> picture.Picture {
   var app = app_with([])
@@ -46,7 +46,7 @@ test "on a blank picture, x asks nothing" {
 }
 
 test "while a stage is done, x asks nothing, clears nothing and says why" {
-  var app = harbor_with([0])
+  var app = harbor_app(done: [0])
   expect last_row(press(edit app, "x"))
     == "The picture can't be cleared, because of the stages that are done."
   _ = press(edit app, "y")
@@ -155,7 +155,7 @@ test "an unfinished shape is shown as it will be painted" {
 const because = "can't change, because of the stages that are done."
 
 test "a box paints the squares that it can, as one step of undo" {
-  var app = harbor_with([])
+  var app = harbor_app()
   _ = press(edit app, "\t\tcycy\t")
   before = steps_of(app.work.plan.value)
   screen = press(edit app, "9 llj ")
@@ -169,12 +169,12 @@ test "a box paints the squares that it can, as one step of undo" {
 
   expect not press(edit app, "u").contains(because) and app.work.design.picture == harbor.sketch()
   _ = press(edit app, "u")
-  expect app.work.design == harbor_with([0, 1]).work.design
+  expect app.work.design.value == harbor_design(done: [0, 1])
 }
 
 test "a line or a stroke only counts the squares that it would have changed, once each" {
   (paint, skipped, changed) = each(("0", 8, 0), ("1", 4, 0), ("2", 4, 2))
-  var app = harbor_with([0, 1])
+  var app = harbor_app(done: [0, 1])
   screen = press(edit app, "H" + paint + each("n Lll ", "d Lll ", "d LllHhh ", "p Lll  "))
   expect screen.contains("{skipped} squares {because}")
 

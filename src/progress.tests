@@ -1,13 +1,11 @@
 // A member with a real block paints, carves and changes their mind, by the keys alone.
 import ./app { App }
 import ./color { Color }
-import ./design { Design }
 import ./design_file
 import ./grid { Grid }
-import ./harbor
 import ./plan { Step }
 import ./sessions { press }
-import ./sketches { Patch, coverage_without }
+import ./sketches { Patch, coverage_without, harbor_design }
 
 // The block and a sheet of paper after a real printing. `raised` is as the paper sees it.
 data Printing { ink: Ink, raised: Grid<Bool>, paper: Picture, square_mm: Int }
@@ -104,7 +102,7 @@ test "whatever the member does, the plan fits the block that they've really cut"
   actions: Actions,
 ) {
   set_time_limit(120s)
-  var start = Design.new(harbor.sketch())
+  var start = harbor_design()
   if any_order { start.coverage = coverage_without([]) }
   var app = App.new(start), printings = List<Printing>()
   for action in List.filled(done_at_first, Action.record) + actions {

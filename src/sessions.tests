@@ -5,9 +5,8 @@ import ./app { App }
 import ./color { Color }
 import ./design { Design }
 import ./grid { Grid }
-import ./harbor
 import ./inks { Ink }
-import ./sketches { sketch }
+import ./sketches { harbor_design, sketch }
 import ./view
 
 // Takes the cursor to the top left square.
@@ -19,7 +18,7 @@ pub fn app_with(rows: [Str], done: [Ink] = []) -> App {
   App.new(Design { ..Design.new(sketch(rows)), done })
 }
 
-pub fn harbor_with(done: [Ink]) -> App { App.new(Design { ..Design.new(harbor.sketch()), done }) }
+pub fn harbor_app(done: [Ink] = []) -> App { App.new(harbor_design(done)) }
 
 // There's no disk, so c finds the guides as they were, and the other errands are dropped.
 fn render(edit session: ui.Session, edit app: App) -> Frame {

@@ -1,5 +1,7 @@
 // Helpers with which tests make pictures, coverage and designs, and look at plans.
+import ./design { Design }
 import ./grid { Column, Grid, Row }
+import ./harbor
 import ./inks { Coverage, Ink }
 import ./picture { Paint, Picture }
 import ./plan { Plan, Step }
@@ -31,6 +33,9 @@ pub fn patchwork(patches: [Patch]) -> Picture {
 
   painted
 }
+
+// The design that a new print starts with.
+pub fn harbor_design(done: [Ink] = []) -> Design { Design { ..Design.new(harbor.sketch()), done } }
 
 // Every ink can cover every other, except for these (top, below) pairs.
 pub fn coverage_without(refused: [(Ink, Ink)]) -> Coverage {

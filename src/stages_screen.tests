@@ -1,10 +1,11 @@
 import ./grid { Grid, width }
-import ./harbor
 import ./sessions {
-  app_with, frame_after, grids_on, harbor_with, last_row, legend_color, press, shift_tab,
+  app_with, frame_after, grids_on, harbor_app, last_row, legend_color, press, shift_tab,
   window_sizes,
 }
-import ./sketches { Patch, all_inks, coverage_without, patchwork, ring_of, sketch, steps_of }
+import ./sketches {
+  Patch, all_inks, coverage_without, harbor_design, patchwork, ring_of, sketch, steps_of,
+}
 import ./thin_mark { pink }
 
 test "the arrows step through the stages, and stop at each end" {
@@ -21,7 +22,7 @@ test "the arrows step through the stages, and stop at each end" {
 }
 
 test "Down, j and Up step through the stages too" {
-  var app = harbor_with([])
+  var app = harbor_app()
   expect press(edit app, "\t\t\x1b[Bj").contains("Paper after stage 3 of 5")
   expect press(edit app, "\x1b[A").contains("Paper after stage 2 of 5")
 }
@@ -77,7 +78,7 @@ test "each line of an explanation has its ink's digit, and says which way the tr
 }
 
 test "an ink that can't cover a printed one is explained, with advice" {
-  var app = harbor_with([])
+  var app = harbor_app()
   screen = press(edit app, "\t\tcycycy\tH3  \t\t")
   expect screen.words()
     .list()
@@ -99,7 +100,7 @@ test "a larger block or a steadier hand lets a ridge survive" {
 }
 
 test "= makes the block larger, as + does, and u undoes that" {
-  var app = harbor_with([])
+  var app = harbor_app()
   expect press(edit app, "\t\t" + each("=", "+")).contains("block: 144 × 120 mm")
   expect press(edit app, "u").contains("block: 108 × 90 mm")
 }
@@ -171,7 +172,7 @@ test "someone who follows only the screen prints the picture" (
 }
 
 test "the screen prints the harbor in a window of any size" {
-  expect_screens_print_the_picture(Design.new(harbor.sketch()), each(window_sizes))
+  expect_screens_print_the_picture(harbor_design(), each(window_sizes))
 }
 
 test "an ink that's as pink as the marks isn't shown as thin" {
@@ -229,7 +230,7 @@ test "they look different in every gray" {
 }
 
 test "c shows the first stage that isn't done and asks, and y records it" {
-  var app = harbor_with([0])
+  var app = harbor_app(done: [0])
   asked = press(edit app, shift_tab + each("h", "lll") + "c")
   expect last_row(asked) == "Is stage 2, Sun, cut and printed? y records it."
   expect asked.contains("stage 2 of 5") and app.work.design.done == [0]
@@ -239,12 +240,12 @@ test "c shows the first stage that isn't done and asks, and y records it" {
 test "a print opens at the first stage that isn't done, or else at the last" {
   count = each(0..=5)
   harbor_order: List<Ink> = [0, 1, 3, 4, 7]
-  var app = harbor_with(harbor_order[..count])
+  var app = harbor_app(done: harbor_order[..count])
   expect press(edit app, shift_tab).contains("stage {min(count + 1, 5)} of 5")
 }
 
 test "either y empties the undo and the redo history" {
-  var app = harbor_with([0])
+  var app = harbor_app(done: [0])
   _ = press(edit app, shift_tab + "]]u" + each("cy", "Cy"))
   design = copy app.work.design
   _ = press(edit app, each("u", "U"))
@@ -252,7 +253,7 @@ test "either y empties the undo and the redo history" {
 }
 
 test "the order is held until its stage is taken back" {
-  var app = harbor_with([])
+  var app = harbor_app()
   expect press(edit app, "{shift_tab}cy{shift_tab}l ").contains("Order  ✓Sky  Sun")
   expect last_row(press(edit app, "\tC")) == "Take back stage 1, Sky? y takes it back."
   expect press(edit app, "y").contains("Order [Sun] Sky")
@@ -270,7 +271,7 @@ test "c refuses on a blank picture, or with a ring of inks" {
 }
 
 test "an ink that's all painted over holds up the plan, until it's taken back" {
-  var app = harbor_with([])
+  var app = harbor_app()
   _ = press(edit app, "xy2f b8 lljj {shift_tab}cy\t5fll ")
   screen = press(edit app, shift_tab + "l")
   expect screen.contains("Order  ✓Sun [Red] Navy") and screen.contains("There's nothing to cut.")
@@ -281,7 +282,7 @@ test "an ink that's all painted over holds up the plan, until it's taken back" {
 }
 
 test "the keys for recording are in the help, beside the largest measures" {
-  var app = harbor_with([])
+  var app = harbor_app()
   lines = press(edit app, shift_tab + "++]]]]").lines().map(line => Text(line.trim()))
   expect lines[21] == "arrows stage  - + block: 180 × 150 mm  [ ] thinnest ridge: 8 mm  c record"
   expect lines[22] == "C take back  Tab next screen  u undo  U redo  g write the guides  q quit"

@@ -149,7 +149,7 @@ fn rename(edit app: App, ink: Ink, name: Str) {
 }
 
 test "a stage's instruction gives the numbers of inks whose names don't fit" {
-  var app = sessions.harbor_with([])
+  var app = sessions.harbor_app()
   rename(edit app, 1, "Caligo Safe Wash Diarylide Yellow")
   rename(edit app, 3, "Caligo Safe Wash Phthalo Blue")
   expect press(edit app, "\t\tl")
@@ -166,7 +166,7 @@ test "a stage's instruction gives the numbers of inks whose names don't fit" {
 }
 
 test "every screen tells apart two long names, of which one can't cover the other" {
-  var app = sessions.harbor_with([0, 1, 3])
+  var app = sessions.harbor_app(done: [0, 1, 3])
   rename(edit app, 2, "Caligo Safe Wash Relief Ochre")
   rename(edit app, 3, "Caligo Safe Wash Relief Blue")
   screen = press(edit app, "H3  " + each("", "\t", "\t\t"))

@@ -2,6 +2,7 @@
 import server/scenarios
 import ../design { Design }
 import ../harbor
+import ../sketches { harbor_design }
 import ./machine {
   cells_on, escape, on_machine, open_print, open_with_sky_and_sun_done, press, quit, right,
   saved_design, screen, warns_after,
@@ -19,7 +20,7 @@ test "in a new print r changes nothing, and leaves no warning or undo" with scen
       expect not warns_after(program, "j")
     }
 
-    expect not warns_after(program, "u") and saved_design() == Design.new(harbor.sketch())
+    expect not warns_after(program, "u") and saved_design() == harbor_design()
   })
 }
 

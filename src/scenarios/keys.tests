@@ -3,6 +3,7 @@ import server/scenarios { HostProcess, becomes_true, wait }
 import ../design { Design }
 import ../harbor
 import ../sessions
+import ../sketches { harbor_design }
 import ./machine {
   cells_on, down, escape, harbor_with_box, harbor_with_stroke, has_left_screen, on_machine,
   open_print, open_with_sky_and_sun_done, paint_the_box, press, question, quit, right, saved_design,
@@ -63,7 +64,7 @@ test "stopping during the question keeps the picture" with scenarios {
     program = open_print()
     press(program, start_a_stroke + "x", question)
     stop.send_to(program)
-    expect program.wait_for_exit(10s) == exit_code and saved_picture() == harbor_with_stroke()
+    expect program.wait_for_exit(10s) == exit_code and saved_design() == harbor_with_stroke()
   })
 }
 
@@ -140,7 +141,7 @@ test "two Escs together count as Esc, and drop a stroke or close a form" with sc
     program.type_text(escape + escape)
     expect becomes_true(1s, () => not screen(program).contains("Esc cancel"))
     quit(program)
-    expect saved_design() == Design.new(harbor.sketch())
+    expect saved_design() == harbor_design()
   })
 }
 
@@ -188,6 +189,6 @@ test "in a form, Alt with any key at most edits the text, and types nothing" wit
       expect ["Blue.", "."].any(name => screen(program).contains("Name   {name} "))
     }
 
-    expect saved_design() == Design.new(harbor.sketch()) and program.exit_code() is none
+    expect saved_design() == harbor_design() and program.exit_code() is none
   })
 }

@@ -6,11 +6,11 @@ import server/scenarios { HostProcess, becomes_true, read_file, start_command, w
 import ../design { Design }
 import ../design_file
 import ../guides
-import ../harbor
 import ../main
 import ../picture { Picture }
 import ../plan
 import ../sessions { cells_of, home }
+import ../sketches { harbor_design }
 
 // ## Running the program
 
@@ -23,7 +23,7 @@ pub fn open_print() -> HostProcess {
 }
 
 pub fn open_with_sky_and_sun_done() -> HostProcess {
-  put_design(Design { ..Design.new(harbor.sketch()), done: [0, 1] })
+  put_design(harbor_design(done: [0, 1]))
   open_print()
 }
 
@@ -154,17 +154,19 @@ pub fn guides_for(design: Design) -> Text? {
   if steps.is_empty() { none } else { guides.document(design, steps).text() }
 }
 
-pub fn harbor_with_stroke() -> Picture {
-  var painted = harbor.sketch()
-  for x in 18..=22 { painted.set(x, 15, 8) }
-  painted
+// What `start_a_stroke` paints, once the pen is lifted.
+pub fn harbor_with_stroke() -> Design {
+  var design = harbor_design()
+  for x in 18..=22 { design.picture.set(x, 15, 8) }
+  design
 }
 
+// What `paint_the_box` paints.
 pub fn harbor_with_box() -> Design {
-  var painted = harbor.sketch()
+  var design = harbor_design()
   for y in 15..=20 {
-    for x in 18..=23 { painted.set(x, y, 8) }
+    for x in 18..=23 { design.picture.set(x, y, 8) }
   }
 
-  Design.new(painted)
+  design
 }

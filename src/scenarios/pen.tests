@@ -5,7 +5,7 @@ import ../harbor
 import ../painter { Key, Keys, Painter }
 import ../picture { Picture }
 import ../sessions
-import ../sketches { sketch }
+import ../sketches { harbor_design, sketch }
 import ./machine {
   Stop, escape, expect_to_be_printed, guides_for, harbor_with_stroke, on_machine, open_print,
   open_with_sky_and_sun_done, paint_a_square, press, question, quit, said_at_exit, saved_design,
@@ -24,7 +24,7 @@ test "a stroke whose pen is still down is saved at the end" with scenarios {
     program = open_print()
     press(program, start_a_stroke, "23,16 on")
     stop.send_to(program)
-    expect program.wait_for_exit(10s) == exit_code and saved_picture() == harbor_with_stroke()
+    expect program.wait_for_exit(10s) == exit_code and saved_design() == harbor_with_stroke()
     expect not program.terminal_output().contains("unfinished shape")
   })
 }
@@ -48,7 +48,7 @@ test "another tool, another screen or Ctrl-Z lifts the pen" with scenarios {
     wait(1s)
     program.type_text(start_a_stroke + key)
     wait(1s)
-    expect saved_picture() == harbor_with_stroke()
+    expect saved_design() == harbor_with_stroke()
   })
 }
 
@@ -94,10 +94,10 @@ const stroke_over_sky = "H2d Lll"
 
 const four_skipped = "4 squares can't change, because of the stages that are done."
 
-fn harbor_with_more_sun() -> Picture {
-  var painted = harbor.sketch()
-  for x in [13, 14] { painted.set(x, 15, 1) }
-  painted
+fn harbor_with_more_sun() -> Design {
+  var design = harbor_design(done: [0, 1])
+  for x in [13, 14] { design.picture.set(x, 15, 1) }
+  design
 }
 
 test "when stopping lifts the pen, the squares that it skipped are told of at the end"
@@ -108,7 +108,7 @@ test "when stopping lifts the pen, the squares that it skipped are told of at th
     press(program, stroke_over_sky, "21,16 on")
     if is_lifted { press(program, " ", four_skipped) }
     stop.send_to(program)
-    expect program.wait_for_exit(10s) == exit_code and saved_picture() == harbor_with_more_sun()
+    expect program.wait_for_exit(10s) == exit_code and saved_design() == harbor_with_more_sun()
     expect said_at_exit(program).contains(four_skipped) != is_lifted
   })
 }
@@ -129,7 +129,7 @@ test "when Ctrl-Z lifts the pen, the squares that it skipped are told of afterwa
     program = open_with_sky_and_sun_done()
     program.type_text(stroke_over_sky + "\x1a")
     wait(1s)
-    expect saved_picture() == harbor_with_more_sun()
+    expect saved_design() == harbor_with_more_sun()
     program.signal(:cont)
     press(program, "", four_skipped)
   })

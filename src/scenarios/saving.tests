@@ -8,7 +8,7 @@ import ../design { Design }
 import ../design_file
 import ../harbor
 import ../inks
-import ../sketches { sketch }
+import ../sketches { harbor_design, sketch }
 import ./machine {
   Syncs, expect_to_be_printed, harbor_with_box, has_left_screen, on_machine, open_print,
   open_with_sky_and_sun_done, paint_a_square, paint_the_box, press, put_design, quit, said_at_exit,
@@ -350,7 +350,7 @@ test "a picture whose file was replaced or cut short is printed at the end" with
   on_machine(() => {
     program = open_print()
     paint_the_box(program)
-    before = design_file.encode(Design.new(harbor.sketch()))
+    before = design_file.encode(harbor_design())
     theirs = if is_cut_short { Text(before.first_bytes(100)) } else { before }
     write_file("print/picture.json", theirs)
     program.type_text("q")
@@ -391,7 +391,7 @@ test "g saves the picture again, once the file that replaced it is moved away" w
     paint_the_box(first)
     first.type_text("\t\tcycy")
     wait(1s)
-    put_design(Design.new(harbor.sketch()))
+    put_design(harbor_design())
     press(first, "g", "No guides were written: another program has changed picture.json")
     expect saved_guides() is none
 

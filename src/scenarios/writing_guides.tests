@@ -7,6 +7,7 @@ import ../design { Design }
 import ../design_file
 import ../folder
 import ../harbor
+import ../sketches { harbor_design }
 import ./machine {
   guide_count, guides_for, harbor_with_box, on_machine, open_print, paint_a_square, paint_the_box,
   press, quit, saved_guides, screen,
@@ -17,7 +18,7 @@ test "g writes a guide for every color, in place of the old ones" with scenarios
     program = open_print()
     press(program, "g", "Wrote 5 guides to print from a browser: print/guides.html")
     expect guide_count() == 5
-    expect saved_guides() == guides_for(Design.new(harbor.sketch()))
+    expect saved_guides() == guides_for(harbor_design())
 
     press(program, paint_a_square, "Order  Red")
     expect not screen(program).contains("Wrote")
