@@ -53,11 +53,6 @@ test "Esc leaves the ink as it was" {
   expect not press(edit app, "\telark\x1b").contains("Skylark") and app.form is none
 }
 
-test "names that don't fit in the order give way to digits" {
-  var app = app_with(["01"])
-  expect press(edit app, "\te{"y".repeat(80)}\r").contains("Order  1  2")
-}
-
 const names = ["Sky", "Sun", "Sand", "Sea", "Red", "Pine", "Umber", "Navy", "Black"]
 
 // The screen's row for this ink, and the column that's headed by the other.

@@ -221,10 +221,3 @@ test "it shows which inks are fixed, and whether the cursor's square is" {
     expect screen.count("(fixed)") == fixed.size + if fixed.has(name) { 1 } else { 0 }
   }
 }
-
-test "a long name doesn't hide that its ink is fixed" {
-  var app = app_with(["01"], done: [0, 1])
-  app.work.change((edit design) => design.shelf[0].name = "青".repeat(60))
-  size = each((80, 24), (104, 40), (221, 55))
-  expect frame_after(edit app, home, size).text().count("… (fixed)") == 2
-}

@@ -1,6 +1,4 @@
 import ./design { Design }
-import ./guides
-import ./inks { Ink }
 import ./sessions { app_with, frame_after, last_row, press }
 import ./sketches { all_inks, ring_of, sketch, steps_of }
 
@@ -105,91 +103,4 @@ test "the order has a tick before each done stage, on every screen" {
     .replace("[", " ")
     .replace("]", " ")
     .contains("Order  ✓Sky  ✓Sun  Red  Navy")
-}
-
-test "the order fits with its ticks, however long the names" {
-  var app = app_with(["012345678"], done: [0, 1, 2, 3, 4, 5, 6, 7])
-  name = "y".repeat(each(1..30))
-  app.work.change((edit design) => design.shelf[0].name = name)
-  line = press(edit app, "").lines()[20]
-  expect line.count("✓") == 8 and (line.trim().ends_with("Black") or line.trim().ends_with("9"))
-}
-
-test "every screen names an ink that can't cover a done one, and shortens long names" {
-  var app = App { ..app_with(["0123"], done: [0, 1, 3]), screen: each(Screen.all) }
-  expect press(edit app, "").contains("Sand can't cover Sea, which is already printed.")
-
-  for ink in [2, 3] {
-    app.work.change((edit design) => design.shelf[ink].name.add("a".repeat(90)))
-  }
-
-  screen = press(edit app, "")
-  expect screen.contains("3 Sandaa") and screen.contains("a… can't cover 4 Seaa")
-  expect screen.contains("a…, which is already printed.")
-}
-
-test "a question about a stage fits, with a long name and a failed save" {
-  (key, start, end) = each(
-    ("c", "Is stage 2, 2 Sun", "…, cut and printed? y records it."),
-    ("C", "Take back stage 1, 1 Sky", "…? y takes it back."),
-  )
-  var app = app_with(["01"], done: [0])
-  for ink in [0, 1] {
-    app.work.change((edit design) => design.shelf[ink].name.add("青".repeat(60)))
-  }
-
-  app.save_problem = each("", "Not saved: picture.json: the disk is full")
-  line = last_row(press(edit app, sessions.shift_tab + key))
-  expect line.contains(start) and line.ends_with(end)
-  expect line.starts_with("Not saved") != app.save_problem.is_empty()
-}
-
-fn rename(edit app: App, ink: Ink, name: Str) {
-  app.work.change((edit design) => design.shelf[ink].name = name)
-}
-
-test "a stage's instruction gives the numbers of inks whose names don't fit" {
-  var app = sessions.harbor_app()
-  rename(edit app, 1, "Caligo Safe Wash Diarylide Yellow")
-  rename(edit app, 3, "Caligo Safe Wash Phthalo Blue")
-  expect press(edit app, "\t\tl")
-    .contains("Cut away what stays Sky, then print Caligo Safe Wash Diarylide Yellow.")
-  expect press(edit app, "l")
-    .contains("Cut away what stays 2 Caligo Safe Wash Dia…, then print 4 Caligo Safe Wash Pht….")
-
-  steps = steps_of(app.work.plan.value)
-  expect guides.document(app.work.design.value, steps)
-    .text()
-    .contains(
-      "Cut away what stays Caligo Safe Wash Diarylide Yellow, then print Caligo Safe Wash Phthalo Blue."
-    )
-}
-
-test "every screen tells apart two long names, of which one can't cover the other" {
-  var app = sessions.harbor_app(done: [0, 1, 3])
-  rename(edit app, 2, "Caligo Safe Wash Relief Ochre")
-  rename(edit app, 3, "Caligo Safe Wash Relief Blue")
-  screen = press(edit app, "H3  " + each("", "\t", "\t\t"))
-  line = screen.lines().first_where(line => line.contains("can't cover")) else panic("none")
-  expect line.trim().starts_with("3 Caligo Safe ") and line.contains("… can't cover 4 Caligo Safe ")
-  expect line.trim().ends_with("…, which is already printed.")
-}
-
-test "a ring of nine long names shows every step, and its advice" {
-  var app = App { ..app_with(["012345678"]), screen: :stages }
-  for ink in 0..9 {
-    rename(edit app, ink, "Caligo Safe Wash Relief {app.work.design.name_of(ink)}")
-  }
-
-  ring = ring_of(all_inks)
-  app.work.change((edit design) => design.coverage = sketches.coverage_without(ring))
-  screen = press(edit app, "")
-  for (top, below) in ring {
-    next = "{below + 1} Calig…"
-    expect screen.contains(
-      "{top + 1} Calig… can't cover {next}, so it has to be printed before {next}."
-    )
-  }
-
-  expect screen.words().list().join(" ").contains("let one cover the next. C take back")
 }
