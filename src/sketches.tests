@@ -1,6 +1,6 @@
 // Helpers with which tests make pictures, coverage and designs, and look at plans.
 import ./design { Design }
-import ./grid { Column, Grid, Row }
+import ./grid { Column, Row }
 import ./harbor
 import ./inks { Coverage, Ink }
 import ./picture { Paint, Picture }

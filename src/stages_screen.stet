@@ -2,15 +2,15 @@
 import extra/term_ui as ui
 import extra/tui { Run, Style }
 import ./app { App }
-import ./rings
 import ./color { Color, rgb }
 import ./design { Design }
 import ./grid { Column, Row }
 import ./inks { Ink }
-import ./kept_guides { GuidesFile }
+import ./kept_guides
 import ./order { Blockage }
 import ./plan { Step }
-import ./ridges { Measures, RidgeMm, SquareMm }
+import ./ridges { Measures, RidgeMm }
+import ./rings
 import ./thin_mark
 import ./widgets { plain, swatch }
 

@@ -1,6 +1,6 @@
 import ./design { Design }
 import ./sessions { app_with, frame_after, last_row, press }
-import ./sketches { all_inks, ring_of, sketch, steps_of }
+import ./sketches { sketch }
 
 test "a window that's too small says so, and takes no paint" {
   var app = app_with([])

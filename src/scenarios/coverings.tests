@@ -1,6 +1,6 @@
 // Setting an ink's coverings from its color, with r.
 import server/scenarios
-import ../design { Design }
+import ../design
 import ../harbor
 import ../sketches { harbor_design }
 import ./machine {

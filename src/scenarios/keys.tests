@@ -1,6 +1,6 @@
 // What any key at all may do: by itself, as the reply to a question, and with Alt.
 import server/scenarios { HostProcess, becomes_true, wait }
-import ../design { Design }
+import ../design
 import ../harbor
 import ../sessions
 import ../sketches { harbor_design }

@@ -3,7 +3,7 @@ import server/scenarios { holds, set_disk_fault, wait }
 import ../design { Design }
 import ../harbor
 import ../painter { Key, Keys, Painter }
-import ../picture { Picture }
+import ../picture
 import ../sessions
 import ../sketches { harbor_design, sketch }
 import ./machine {

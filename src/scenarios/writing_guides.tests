@@ -3,7 +3,7 @@ import file_details
 import io
 import system
 import server/scenarios { set_disk_fault, wait, write_file }
-import ../design { Design }
+import ../design
 import ../design_file
 import ../folder
 import ../harbor
