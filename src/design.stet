@@ -103,6 +103,7 @@ pub fn Design.apply(edit self, change: Change) -> Bool {
     :flip_covering(top, below) => @coverage.set(top, below, not @coverage.can_cover(top, below))
   }
 
+  // allow(slow-guard): the done stages are checked once for each key.
   true
 }
 

@@ -65,7 +65,8 @@ fn intercept(edit app: App, event: tui.Event) -> Bool {
   false
 }
 
-// Any key closes a question, and only Ctrl-C goes further, to stop the program.
+// Any key closes a question, and only Ctrl-C goes further, to stop the program. Ctrl-Z doesn't
+// suspend it here, but saves as it always does.
 fn take_reply(edit app: App, question: Question, event: tui.Event) -> Bool {
   match event {
     :key(:char('y'), :plain) => app.agree_to(question)
