@@ -5,7 +5,21 @@ import server/scenarios { read_file, run_command, start_command, wait, write_fil
 import ./design_file
 import ./sketches { harbor_design, sketch }
 import ./scenarios/machine {
-  cells_on, on_machine, open_print, paint_a_square, press, quit, saved_picture,
+  cells_on, guide_count, harbor_with_box, on_machine, open_print, paint_a_square, press, quit,
+  right, saved_design, saved_picture, screen,
+}
+
+test "the first print goes as README.md says" with scenarios {
+  on_machine(() => {
+    program = open_print()
+    press(program, "9 LJ ", "Order  Sky  Sun  Sea  Red  Navy  Black")
+    press(program, "\t\t", "Paper after stage 1 of 6")
+    expect screen(program).contains("Cut away what stays bare paper, then print Sky.")
+    press(program, right.repeat(5), "Cut away what stays Navy, then print Black.")
+    press(program, "g", "Wrote 6 guides to print from a browser: print/guides.html")
+    quit(program)
+    expect saved_design() == harbor_with_box() and guide_count() == 6
+  })
 }
 
 test "a new print starts with the harbor, and carries on where it was left" with scenarios {
