@@ -21,6 +21,9 @@ fn write_guides(edit app: App, edit saver: Saver, path: Path) {
     folder.save returned _ or (last folder.load returned found and found is not none)
   }
 
+  // That picture is checked against the design on the screen.
+  claim before Saver.ensure_own_picture(_, shown, _) { shown == (old app).work.design }
+
   // A write that fails may have replaced the file all the same, so it's read back either way.
   claim after folder.save_guides(_, _, _) returned _ { folder.load_guides called }
   claim after folder.save_guides(_, _, _) failed { folder.load_guides called }

@@ -72,6 +72,8 @@ pub fn Saver.ensure_own_picture(edit self, design: Frozen<Design>, path: Path) {
       and (found is not none or folder.save returned _)
   }
 
+  claim before Saver.save(_, saved, _) { saved == design }
+
   found = folder.load(path)
   @check(found, design.value)
   if found is none { @save(design, path) }
@@ -79,6 +81,8 @@ pub fn Saver.ensure_own_picture(edit self, design: Frozen<Design>, path: Path) {
 
 // After a failure the member can go on painting, and `autosave` tries again.
 pub fn Saver.save_changes(edit self, edit app: App, path: Path) {
+  claim before Saver.save(_, saved, _) { saved == (old app).work.design }
+
   if @saved == app.work.design { return }
   @save(app.work.design, path) catch e { app.save_problem = "Not saved: {e}" }
 }
@@ -97,6 +101,8 @@ pub fn Saver.save_at_exit(edit self, app: App, path: Path) {
     folder.save(design: app.work.design.value) returned _
       or (last folder.load returned found and found == app.work.design.value)
   }
+
+  claim before Saver.save(_, saved, _) { saved == app.work.design }
 
   // Changes that aren't saved yet reach the disk.
   claim if succeeds and old @saved != app.work.design {
